@@ -1,0 +1,92 @@
+// Field orders, the CSV file that they come in, and the tag that marks each in the stock program.
+import codec
+import csv
+import sha256
+
+// These two limits are the widths of the stock program's fields.
+const max_code_size = 20
+const max_units = 999_999
+
+// An order's id, or a customer's or a product's code. Codes get typed at a terminal, so they can't
+// hold a space or a control character.
+pub type Code = Text where is_code(it)
+
+pub type Units = Int where 1 <= it <= max_units
+
+pub data Item { product: Code, units: Units }
+
+pub data Order { id: Code, customer: Code, items: List<Item> } where has_no_repeats(items)
+
+pub data BadRow { line: Int, problem: Text }
+
+BadRow is Shown {
+  fn text(self) -> Text { "line {@line}: {@problem}" }
+}
+
+data Row { order: Text, customer: Text, product: Text, units: Int }
+
+Row is csv.Csv
+
+fn is_code(text: Str) -> Bool {
+  1 <= text.size <= max_code_size
+    and text.bytes.all(byte => byte is 'A'..='Z' | '0'..='9' | '-' | '_' | '.' | '/')
+}
+
+fn has_no_repeats(items: [Item]) -> Bool {
+  every later in 0..items.size {
+    every earlier in 0..later { items[earlier].product != items[later].product }
+  }
+}
+
+// Returns what goes in the order's reference field, which holds 12 characters. The tag comes from
+// the id and not from the journal, so a search finds the order even if the journal has been lost.
+pub fn Order.tag(self) -> Text { "K{codec.base32(sha256.sha256(@id)).first_bytes(11)}" }
+
+// Whether two orders ask for the same things, however their rows were sorted.
+pub fn Order.is_same_as(self, other: Order) -> Bool {
+  @id == other.id
+    and @customer == other.customer
+    and @items.size == other.items.size
+    and @items.all(item => other.items.has(item))
+}
+
+fn read_code(cell: Str, column: Str, line: Int) -> Code {
+  Code.of(cell.upper_ascii()) else fail BadRow {
+    line,
+    problem: "the {column} must be 1 to {max_code_size} letters, digits or any of - _ . /",
+  }
+}
+
+fn read_units(units: Int, line: Int) -> Units {
+  Units.of(units)
+    else fail BadRow { line, problem: "an order must have 1 to {max_units} units of a product" }
+}
+
+data Draft { customer: Code, units: Map<Code, Units> = Map() }
+
+// Returns the orders in the order of their first rows. Rows for the same product are added up.
+pub fn parse(text: Str) -> List<Order> {
+  var drafts = Map<Code, Draft>(), reader = csv.named_reader(text, ',')
+  reader.rename_columns(name => name.trim().lower_ascii())
+  while reader.next() {
+    line = reader.line
+    row = reader.decode<Row>(csv.RecordOptions { trim_cells: true })
+    id = read_code(row.order, "order", line)
+    customer = read_code(row.customer, "customer", line)
+    product = read_code(row.product, "product", line)
+    units = read_units(row.units, line)
+
+    edit draft = drafts.get_or_insert(id, Draft { customer })
+    if draft.customer != customer {
+      fail BadRow { line, problem: "order {id} has two customers" }
+    }
+
+    draft.units[product] = read_units((draft.units.get(product) else 0) + units, line)
+  }
+
+  drafts.map((id, draft) => Order {
+    id,
+    customer: draft.customer,
+    items: draft.units.map((product, units) => Item { product, units }),
+  })
+}
