@@ -1,0 +1,97 @@
+// How far an order has got, and what that means for each of its units.
+import ./orders { Item, Order, Units }
+import ./stock { Line }
+
+// Why a whole order is left for a clerk.
+pub table Reason   | description: Str {
+  edited           | "someone else has edited the order"
+  different        | "the order isn't as it was keyed"
+  vanished         | "the order went in, but its tag can't be found now"
+  several          | "several orders have its tag"
+  keyed_elsewhere  | "an order has its tag, but wasn't keyed with this journal"
+  unknown_customer | "no such customer"
+}
+
+// What came of one item.
+pub type Answer = keyed(Line) | under_one_pack | unknown_product
+
+// An order is `begun` from just before it's first typed, and `opened` once its number is known.
+pub type Stage = waiting | begun | opened | finished | left(Reason)
+
+pub type Step = begin | open(number: Int) | answer(Answer) | finish | leave(Reason)
+
+pub data OutOfTurn {}
+
+// Items are keyed in order, so `answers` has one for each of the first few.
+pub type Entry {
+  pub readonly order: Order,
+  pub readonly stage: Stage = :waiting,
+  pub readonly number: Int? = none,
+  pub readonly answers: List<Answer> = [],
+}
+  claim @answers.size <= @order.items.size
+  claim every at in 0..@answers.size { @answers[at].is_for(@order.items[at]) }
+  claim if @stage is :finished { @answers.size == @order.items.size }
+
+pub data Tally { supplied: Int = 0, shorted: Int = 0, unresolved: Int = 0 }
+
+fn Answer.is_for(self, item: Item) -> Bool {
+  if self is :keyed(line) { line.is_for(item) } else { true }
+}
+
+pub fn Entry.new(take order: Order) -> Entry { Entry { order } }
+
+// A settled order is never looked at again.
+pub fn Entry.is_settled(self) -> Bool { @stage is :finished | :left(_) }
+
+pub fn Entry.next_item(self) -> Item? { @order.items.get(@answers.size) }
+
+// Fails, and changes nothing, if the step can't come next.
+pub fn Entry.apply(edit self, step: Step) {
+  claim @order == old @order
+  claim if fails { self == old self }
+  claim if (old self).is_settled() { fails }
+  claim if succeeds and step is :answer(answer) {
+    @answers == old @answers + [answer]
+  } else {
+    @answers == old @answers
+  }
+
+  match step {
+    :begin if @stage is :waiting | :begun => @stage = :begun
+    :open(number) if @stage is :begun => (@stage, @number) = (:opened, number)
+    :answer(answer) if @stage is :opened and @next_item() is some(item) and answer.is_for(item) =>
+      @answers.push(answer)
+    :finish if @stage is :opened and @next_item() is none => @stage = :finished
+    :leave(reason) if not @is_settled() => @stage = :left(reason)
+    else => fail OutOfTurn {}
+  }
+}
+
+// Accounts for the units of the order's item at this position.
+pub fn Entry.tally(self, at: Size) -> Tally {
+  require at < @order.items.size
+  claim result.supplied + result.shorted + result.unresolved == @order.items[at].units
+  claim result.supplied >= 0 and result.shorted >= 0 and result.unresolved >= 0
+
+  // Nothing counts as supplied but the packs that the stock program allocated to a finished order.
+  claim result.supplied
+    == if @stage is :finished and @answers[at] is :keyed(line) {
+      line.allocated * line.pack_size
+    } else {
+      0
+    }
+
+  claim (result.unresolved == 0) == (@stage is :finished and @answers[at] is not :unknown_product)
+
+  units = @order.items[at].units
+  if @stage is not :finished { return Tally { unresolved: units } }
+  match @answers[at] {
+    :keyed(line) => {
+      supplied = line.allocated * line.pack_size
+      Tally { supplied, shorted: units - supplied }
+    }
+    :under_one_pack => Tally { shorted: units }
+    :unknown_product => Tally { unresolved: units }
+  }
+}

@@ -1,0 +1,35 @@
+import ./samples { beans, entry_after, rice, steps }
+
+test "a part pack and a stock shortage are both shorted" {
+  entry = entry_after(steps())
+  expect entry.tally(0) == Tally { supplied: 24, shorted: 6 }
+  expect entry.tally(1) == Tally { supplied: 3, shorted: 2 }
+}
+
+test "less than a pack is shorted, and an unknown product is unresolved" {
+  entry =
+    entry_after([:begin, :open(1), :answer(:under_one_pack), :answer(:unknown_product), :finish])
+  expect entry.tally(0) == Tally { shorted: 30 } and entry.tally(1) == Tally { unresolved: 5 }
+}
+
+test "all of an order is unresolved until it's finished, or if it's left for a clerk" {
+  var entry = entry_after(steps()[..each(0..5)])
+  if each(false, true) { entry.apply(:leave(:edited)) }
+  expect entry.tally(0) == Tally { unresolved: 30 } and entry.tally(1) == Tally { unresolved: 5 }
+}
+
+test "no step can be skipped or taken again, apart from beginning" {
+  (taken, next) = (each(0..=5), each(0..5))
+  var entry = entry_after(steps()[..taken])
+  if next == taken or (taken, next) == (1, 0) {
+    expect entry.apply(steps()[next]) succeeds
+  } else {
+    expect entry.apply(steps()[next]) fails OutOfTurn {}
+  }
+}
+
+test "a line has to be for the next item, in as many packs as it fills" {
+  var entry = entry_after([:begin, :open(1)])
+  line = each(rice(), Line { ..beans(), packs: 3 }, Line { ..beans(), pack_size: 6 })
+  expect entry.apply(:answer(:keyed(line))) fails OutOfTurn {}
+}
