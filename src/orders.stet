@@ -1,6 +1,7 @@
 // Field orders, the CSV file that they come in, and the tag that marks each in the stock program.
 import codec
 import csv
+import json { Json }
 import sha256
 
 // These two limits are the widths of the stock program's fields.
@@ -16,6 +17,8 @@ pub type Units = Int where 1 <= it <= max_units
 pub data Item { product: Code, units: Units }
 
 pub data Order { id: Code, customer: Code, items: List<Item> } where has_no_repeats(items)
+
+pub Order is Json
 
 pub data BadRow { line: Int, problem: Text }
 
@@ -40,7 +43,9 @@ fn has_no_repeats(items: [Item]) -> Bool {
 
 // Returns what goes in the order's reference field, which holds 12 characters. The tag comes from
 // the id and not from the journal, so a search finds the order even if the journal has been lost.
-pub fn Order.tag(self) -> Text { "K{codec.base32(sha256.sha256(@id)).first_bytes(11)}" }
+pub fn tag_for(id: Code) -> Text { "K{codec.base32(sha256.sha256(id)).first_bytes(11)}" }
+
+pub fn Order.tag(self) -> Text { tag_for(@id) }
 
 // Whether two orders ask for the same things, however their rows were sorted.
 pub fn Order.is_same_as(self, other: Order) -> Bool {

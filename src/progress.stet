@@ -1,4 +1,5 @@
 // How far an order has got, and what that means for each of its units.
+import json { Json }
 import ./orders { Item, Order, Units }
 import ./stock { Line }
 
@@ -19,6 +20,8 @@ pub type Answer = keyed(Line) | under_one_pack | unknown_product
 pub type Stage = waiting | begun | opened | finished | left(Reason)
 
 pub type Step = begin | open(number: Int) | answer(Answer) | finish | leave(Reason)
+
+pub Step is Json
 
 pub data OutOfTurn {}
 

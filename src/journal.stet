@@ -1,0 +1,137 @@
+// The journal: a file with a line for each batch of orders, and for each step taken with one.
+//
+// A line is a CRC-32 in hex, a space and a JSON record. Each is synced before the next is written,
+// so a power cut can only tear the last.
+import crc
+import io
+import json { Json }
+import ./orders { Code, Order, tag_for }
+import ./progress { Entry, Step }
+
+// Every order in the journal by its tag, oldest first.
+pub type Entries = Map<Text, Entry>
+
+pub unique type Journal { file: io.Appender }
+
+pub data Damaged { line: Int }
+
+Damaged is Shown {
+  fn text(self) -> Text { "the journal is damaged at line {@line}" }
+}
+
+pub data Conflict { id: Code }
+
+Conflict is Shown {
+  fn text(self) -> Text { "order {@id} is already in the journal, with other contents" }
+}
+
+type Record = orders(List<Order>) | step(id: Code, step: Step)
+
+Record is Json { is_saved = true }
+
+const checksum_size = 8
+
+fn file_in(folder: Path) -> Path { "{folder}/orders.journal" }
+
+fn checksum(payload: [u8]) -> Text { Int(crc.crc32(0, payload)).hex(checksum_size) }
+
+fn encode(record: Record) -> Text {
+  payload = json.encode(record)
+  "{checksum(payload)} {payload}\n"
+}
+
+// Returns none if the line isn't as it was written.
+fn intact_payload(line: [u8]) -> [u8]? {
+  (sum, rest) = line.cut(' ')
+  payload = try rest
+  if sum == checksum(payload).bytes { payload } else { none }
+}
+
+fn starts_like_a_record(line: [u8]) -> Bool {
+  line.slice(checksum_size, checksum_size + 3) is some(start) and start == ` {"`.bytes
+}
+
+fn apply(edit entries: Entries, take record: Record) -> Bool {
+  match take record {
+    :orders(batch) => for order in take batch {
+      tag = order.tag()
+      if entries.has(tag) { return false }
+      entries[tag] = Entry(order)
+    }
+    :step(id, step) => {
+      edit entry = entries.get(tag_for(id)) else return false
+      entry.apply(step) catch _ { return false }
+    }
+  }
+
+  true
+}
+
+// Returns the entries, and the size of the part that they came from. The rest is a torn record.
+fn replay(contents: [u8]) -> (Entries, Size) {
+  var entries = Map<Text, Entry>(), end = 0, line_number = 1
+  while contents[end..].cut('\n') is (line, some(_)) {
+    payload = intact_payload(line) else break
+    record = json.decode_saved<Record>(payload) catch _ { fail Damaged { line: line_number } }
+    if not apply(edit entries, record) { fail Damaged { line: line_number } }
+    end += line.size + 1
+    line_number += 1
+  }
+
+  // A power cut can't explain a bad line that has another record after it.
+  if contents[end..].cut('\n') is (_, some(later)) and later.split('\n').any(starts_like_a_record) {
+    fail Damaged { line: line_number }
+  }
+
+  (entries, end)
+}
+
+// Reads the journal without changing it, even while a run is adding to it.
+pub fn read(folder: Path) -> Entries {
+  (entries, _) = replay(io.open(file_in(folder)).read_all())
+  entries
+}
+
+// Opens the journal to add to it, and makes it if it's missing.
+pub fn open(folder: Path) -> (Journal, Entries) {
+  var file = io.open_appender(file_in(folder))
+  (entries, end) = replay(file.file.read_all())
+  file.cut_to(end)
+  file.sync()  // The last run may have been killed between a write and its sync.
+  (Journal { file }, entries)
+}
+
+fn Journal.write(edit self, record: Record) {
+  claim if succeeds { io.Appender.sync returned _ }
+
+  @file.add(encode(record))
+  @file.sync()
+}
+
+// Adds the orders that are new, all or none. Handing in the same order again changes nothing.
+pub fn Journal.accept(edit self, edit entries: Entries, batch: [Order]) {
+  var added = Map<Text, Order>()
+  for order in batch {
+    tag = order.tag()
+    known = if entries.get(tag) is some(entry) {
+      entry.order
+    } else {
+      added.get_or_insert(tag, order)
+    }
+
+    if not known.is_same_as(order) { fail Conflict { id: order.id } }
+  }
+
+  if added.is_empty() { return }
+  @write(:orders(added.values()))
+  for tag, order in added { entries[tag] = Entry(order) }
+}
+
+// Takes the step, and returns once it would survive a power cut. After a failure the entry may be
+// ahead of the file, so the run has to end.
+pub fn Journal.record(edit self, edit entry: Entry, step: Step) {
+  claim if succeeds { io.Appender.sync returned _ }
+
+  entry.apply(step) catch _ { panic("steps are taken in turn") }
+  @write(:step(entry.order.id, step))
+}

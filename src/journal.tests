@@ -1,0 +1,69 @@
+import system { FakeDisk }
+import ./samples { entry_after, order, steps }
+
+with Fs, Disk, FileInfo, FileControl = FakeDisk.new()
+
+// Accepts the sample order, and records these steps of it.
+fn record_steps(taken: [Step]) {
+  io.make_folders("j")
+  var (journal, entries) = open("j")
+  journal.accept(edit entries, [order()])
+  edit entry = entries.get(order().tag()) else panic("it was accepted")
+  for step in taken { journal.record(edit entry, step) }
+}
+
+fn saved() -> List<u8> { io.read("j/orders.journal") }
+
+fn save(contents: [u8]) { io.save("j/orders.journal", contents) }
+
+test "what was recorded outlasts a power cut" {
+  taken = copy steps()[..each(0..=5)]
+  record_steps(taken)
+  Disk.restart(each(0..4))
+  expect read("j").values() == [entry_after(taken)]
+}
+
+test "a record that's torn at any byte is dropped, and the journal goes on" {
+  record_steps(steps()[..2])
+  kept = saved().size
+  record_steps(steps()[2..3])
+  whole = saved()
+  filling = each("", "\u{0}\u{0}\u{0}", "old\nbytes\n")
+  for size in kept..whole.size - 1 {
+    save(concat([whole[..size], filling]))
+    expect read("j").values() == [entry_after(steps()[..2])]
+    record_steps(steps()[2..3])
+    expect saved() == whole
+  }
+}
+
+test "damage before the last record is refused, and the file is kept" {
+  record_steps(steps())
+  (from, to, line) = each(("1001", "1002", 3), ("\n", "\r\n", 1))
+  damaged = saved().replace(from, to)
+  save(damaged)
+  expect open("j") fails Damaged { line }
+  expect saved() == damaged
+}
+
+test "an intact record that makes no sense isn't taken for a torn one" {
+  record_steps([])
+  record = each(Record.step("F1", :finish), :step("F2", :begin), :orders([order()]))
+  save(concat([saved(), encode(record)]))
+  expect read("j") fails Damaged { line: 2 }
+}
+
+test "an order that's handed in again keeps its progress" {
+  record_steps(steps())
+  before = saved()
+  record_steps([])
+  expect saved() == before
+}
+
+test "a batch that reuses an id is refused whole" {
+  record_steps([])
+  var (journal, entries) = open("j")
+  batch = [Order { ..order(), id: "F2" }, Order { ..order(), customer: "C2" }]
+  expect journal.accept(edit entries, batch) fails Conflict { id: "F1" }
+  expect entries.size == 1 and read("j").size == 1
+}
