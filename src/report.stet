@@ -1,0 +1,112 @@
+// The listing of what was supplied, shorted or left for a clerk.
+import unicode
+import ./progress { Entry, Tally }
+
+// One product of one order, or of all the orders together.
+data Row { product: Text, ordered: Int, tally: Tally }
+
+spec fn adds_up(row: Row) -> Bool {
+  row.tally.supplied + row.tally.shorted + row.tally.unresolved == row.ordered
+}
+
+fn rows_of(entry: Entry) -> List<Row> {
+  claim result.size == entry.order.items.size
+  claim every at, row in result {
+    row.product == entry.order.items[at].product and row.ordered == entry.order.items[at].units
+  }
+
+  claim every row in result { adds_up(row) }
+
+  var rows = List<Row>()
+  for at, item in entry.order.items {
+    rows.push(Row { product: item.product, ordered: item.units, tally: entry.tally(at) })
+  }
+
+  rows
+}
+
+// Returns a row for each product, in the order of their codes.
+fn totals_of(entries: [Entry]) -> List<Row> {
+  claim every total in result { adds_up(total) }
+
+  var totals = Map<Text, Row>()
+  for entry in entries {
+    for row in rows_of(entry) {
+      edit total =
+        totals.get_or_insert(row.product, Row { product: row.product, ordered: 0, tally: Tally {} })
+      total.ordered += row.ordered
+      total.tally.supplied += row.tally.supplied
+      total.tally.shorted += row.tally.shorted
+      total.tally.unresolved += row.tally.unresolved
+    }
+  }
+
+  totals.values().sorted_by(total => total.product[..])
+}
+
+// Says why the item at this position wasn't supplied in full.
+fn note(entry: Entry, at: Size) -> Text {
+  match entry.stage {
+    :waiting => "pending: not keyed yet"
+    :begun | :opened => "pending: may be partly keyed"
+    :left(reason) => "clerk: {reason.description}"
+    :finished => match entry.answers[at] {
+      :unknown_product => "clerk: no such product"
+      :under_one_pack => "less than a pack"
+      :keyed(line) => {
+        out_of_stock = (line.packs - line.allocated) * line.pack_size
+        part_pack = entry.order.items[at].units - line.packs * line.pack_size
+        var causes = List<Text>()
+        if out_of_stock > 0 { causes.push("{out_of_stock} out of stock") }
+        if part_pack > 0 {
+          causes.push("{part_pack} over whole packs of {line.pack_size}")
+        }
+
+        causes.join(", ")
+      }
+    }
+  }
+}
+
+const headings: List<Text> = ["PRODUCT", "ORDERED", "SUPPLIED", "SHORTED", "UNRESOLVED"]
+const alignments: List<unicode.Align> = [:left, :right, :right, :right, :right]
+
+fn Row.cells(self) -> List<Text> {
+  [@product, "{@ordered}", "{@tally.supplied}", "{@tally.shorted}", "{@tally.unresolved}"]
+}
+
+fn order_table(entries: [Entry]) -> Text {
+  var rows: List<List<Text>> = [["ORDER", "CUSTOMER", "TAG", "NUMBER"] + headings + ["NOTE"]]
+  for entry in entries {
+    number = if entry.number is some(known) { "{known}" } else { "-" }
+    order: List<Text> = [entry.order.id, entry.order.customer, entry.order.tag(), number]
+    for at, row in rows_of(entry) { rows.push(order + row.cells() + [note(entry, at)]) }
+  }
+
+  unicode.format_table(rows, List.filled(4, unicode.Align.left) + alignments)
+}
+
+fn product_table(entries: [Entry]) -> Text {
+  unicode.format_table([headings] + totals_of(entries).map(total => total.cells()), alignments)
+}
+
+pub fn text(entries: [Entry]) -> Text { "{order_table(entries)}\n{product_table(entries)}" }
+
+pub table Standing | exit_code: u8 {
+  done             | 0
+  needs_clerk      | 1
+  unfinished       | 3
+}
+
+pub fn standing(entries: [Entry]) -> Standing {
+  // A run that reports success has no unresolved units.
+  claim if result is :done {
+    every entry in entries {
+      every at in 0..entry.order.items.size { entry.tally(at).unresolved == 0 }
+    }
+  }
+
+  if entries.any(entry => not entry.is_settled()) { return :unfinished }
+  needs_clerk = entries.any(entry => entry.stage is :left(_) or entry.answers.has(:unknown_product))
+  if needs_clerk { :needs_clerk } else { :done }
+}
