@@ -1,0 +1,99 @@
+// The stock program's dialogue, as SCREENS.md gives it. No other module knows its wording.
+//
+// Any screen that isn't exactly as expected is Trouble, and is never taken for an answer.
+import io
+import ./orders { Code }
+import ./screen { Page, Program, Screen, Trouble }
+
+// `page` is what the program shows now. It's none if the last answer got no prompt.
+pub type Session { screen: Screen, page: Page? = none }
+
+fn unexpected(page: Page) -> Trouble {
+  said = page.lines.first_where(line => line.starts_with("***"))
+  if said is some(refusal) {
+    return Trouble { why: "the stock program said \"{refusal}\"" }
+  }
+
+  Trouble { why: "the stock program showed an unexpected screen, ending in {page.prompt}>" }
+}
+
+fn Session.enter(edit self, answer: Str) -> Page {
+  @page = none
+  page = @screen.enter(answer)
+  @page = page
+  page
+}
+
+// Types the answer, and expects this prompt next, with no refusal.
+fn Session.step(edit self, answer: Str, next_prompt: Str) -> Page {
+  expect_prompt(@enter(answer), next_prompt)
+}
+
+fn expect_prompt(take page: Page, prompt: Str) -> Page {
+  if page.prompt != prompt or page.lines.any(line => line.starts_with("***")) {
+    fail unexpected(page)
+  }
+
+  page
+}
+
+// Types the last field of a change, and confirms it only if the program has read it all as it was
+// meant. A reference that lost a character could never be found again.
+fn Session.confirm(edit self, answer: Str, summary: Str, next_prompt: Str) -> Page {
+  page = @step(answer, "CONFIRM")
+  if not page.lines.any(line => line == summary) { fail unexpected(page) }
+  @step("Y", next_prompt)
+}
+
+pub fn Session.sign_on(program: Program, lock: io.File, operator: Code) -> Session {
+  var session = Session { screen: Screen.start(program, lock) }
+  _ = expect_prompt(session.screen.first_page(), "OPERATOR")
+  _ = session.step(operator, "OPTION")
+  session
+}
+
+// Anywhere but the menu, it isn't safe to type, so it just hangs up.
+pub fn Session.sign_off(take self) {
+  var Session { screen, page } = take self
+  if page is some(shown) and shown.prompt == "OPTION" { screen.enter_last("9") }
+  screen.hang_up()
+}
+
+// Returns the orders in a search's results, or none unless the list is whole and is for this tag.
+fn read_search(lines: [Text], tag: Str) -> List<Int>? {
+  heading = try lines.find_where(line => line == "ORDERS WITH REFERENCE {tag}")
+  var numbers = List<Int>()
+  for line in lines[heading + 1..] {
+    match line.words().list() {
+      ["ORDER", number, "FOR", _] => numbers.push(try number.to_int())
+      [count, "FOUND"] if count.to_int() == numbers.size => return numbers
+      else => return none
+    }
+  }
+
+  none
+}
+
+// Returns the numbers of all the orders that have this tag.
+pub fn Session.search(edit self, tag: Str) -> List<Int> {
+  _ = @step("2", "REFERENCE")
+  page = @step(tag, "OPTION")
+  read_search(page.lines, tag) else fail unexpected(page)
+}
+
+// Enters an order with no lines, and returns its number, or none if there's no such customer.
+pub fn Session.create(edit self, customer: Code, tag: Str) -> Int? {
+  _ = @step("1", "CUSTOMER")
+  asked = @enter(customer)
+  if asked.prompt == "OPTION" and asked.lines.has("*** NO SUCH CUSTOMER") { return none }
+  _ = expect_prompt(asked, "REFERENCE")
+
+  page = @confirm(tag, "NEW ORDER FOR {customer} REFERENCE {tag}", "OPTION")
+  for line in page.lines {
+    if line.words().list() is ["ORDER", digits, "SAVED"] and digits.to_int() is some(number) {
+      return number
+    }
+  }
+
+  fail unexpected(page)
+}
