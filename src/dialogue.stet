@@ -2,8 +2,9 @@
 //
 // Any screen that isn't exactly as expected is Trouble, and is never taken for an answer.
 import io
-import ./orders { Code }
+import ./orders { Code, Units }
 import ./screen { Page, Program, Screen, Trouble }
+import ./stock { Line, Sheet, Status }
 
 // `page` is what the program shows now. It's none if the last answer got no prompt.
 pub type Session { screen: Screen, page: Page? = none }
@@ -97,3 +98,83 @@ pub fn Session.create(edit self, customer: Code, tag: Str) -> Int? {
 
   fail unexpected(page)
 }
+
+fn read_units(word: Str) -> Units? { Units.of(try word.to_int()) }
+
+fn read_line(text: Str) -> Line? {
+  ["LINE", product, count, "X", size, "ALLOCATED", in_stock] = text.words().list() else return none
+  (packs, pack_size, allocated) =
+    (try read_units(count), try read_units(size), try in_stock.to_int())
+  if 0 <= allocated <= packs { Line { product, pack_size, packs, allocated } } else { none }
+}
+
+// Returns none unless the whole order is there, and it's the one with this number.
+fn read_sheet(shown: [Text], number: Int) -> Sheet? {
+  heading = "ORDER {number} IS "
+  top = try shown.find_where(line => line.starts_with(heading))
+  [status, customer, reference, changed_by, ..] = shown[top..] else return none
+  var sheet = Sheet {
+    status: try Status.from_name(status.trim_prefix(heading).lower_ascii()),
+    customer: (try customer.strip_prefix("CUSTOMER")).trim(),
+    reference: (try reference.strip_prefix("REFERENCE")).trim(),
+    changed_by: (try changed_by.strip_prefix("CHANGED BY")).trim(),
+    lines: [],
+  }
+
+  for row in shown[top + 4..] {
+    if row == "{sheet.lines.size} LINES" { return sheet }
+    sheet.lines.push(try read_line(row))
+  }
+
+  none
+}
+
+// Opens the order for amending. Nobody else can change it until `close`.
+pub fn Session.open(edit self, number: Int) -> Sheet {
+  _ = @step("3", "ORDER")
+  page = @step("{number}", "ACTION")
+  read_sheet(page.lines, number) else fail unexpected(page)
+}
+
+// Begins a line, and returns the product's pack size, or none if there's no such product.
+fn Session.enter_product(edit self, product: Code) -> Units? {
+  _ = @step("A", "PRODUCT")
+  asked = @enter(product)
+  if asked.prompt == "ACTION" and asked.lines.has("*** NO SUCH PRODUCT {product}") { return none }
+
+  page = expect_prompt(asked, "PACKS")
+  sizes =
+    page.lines.filter_map(line => read_units(try line.strip_prefix("{product} COMES IN PACKS OF ")))
+  [size] = sizes else fail unexpected(page)
+  size
+}
+
+// Returns the product's pack size, or none if there's no such product. The order isn't changed.
+pub fn Session.pack_size(edit self, product: Code) -> Units? {
+  size = try @enter_product(product)
+  _ = @step("", "ACTION")
+  size
+}
+
+// Adds a line to the open order, and returns it as it was saved.
+pub fn Session.add_line(edit self, product: Code, pack_size: Units, packs: Units) -> Line {
+  if @enter_product(product) != pack_size {
+    fail Trouble { why: "product {product} changed while it was being keyed" }
+  }
+
+  page = @confirm("{packs}", "ADD {packs} PACKS OF {product}", "ACTION")
+  [line] = page.lines.filter_map(row => read_line(row)) else fail unexpected(page)
+  if not page.lines.has("LINE SAVED") { fail unexpected(page) }
+  line
+}
+
+// Releases the open order to the warehouse, or cancels it.
+pub fn Session.conclude(edit self, number: Int, status: Status) {
+  require status is not :open
+
+  (key, verb) = if status is :released { ("R", "RELEASE") } else { ("C", "CANCEL") }
+  page = @confirm(key, "{verb} ORDER {number}", "ACTION")
+  if not page.lines.has("ORDER {number} {status.name.upper_ascii()}") { fail unexpected(page) }
+}
+
+pub fn Session.close(edit self) { _ = @step("X", "OPTION") }

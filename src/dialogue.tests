@@ -74,3 +74,68 @@ test "only a known refusal is an answer" {
   expect session.create("C1", "K1") is none
   expect session.create("C1", "K1") fails Trouble { why: `the stock program said "*** BUSY"` }
 }
+
+const sheet = """
+  ORDER 7 IS OPEN
+  CUSTOMER   C1
+  REFERENCE  K1 URGENT
+  CHANGED BY ANN
+  LINE BEANS   2 X 12 ALLOCATED 1
+  1 LINES
+  ACTION>
+  """
+
+test "an order is read with its lines, and with who changed it last" {
+  var session = signed_on(["ORDER>", sheet])
+  expect session.open(7) == Sheet {
+    status: :open,
+    customer: "C1",
+    reference: "K1 URGENT",
+    changed_by: "ANN",
+    lines: [Line { product: "BEANS", pack_size: 12, packs: 2, allocated: 1 }],
+  }
+}
+
+test "an order that's garbled, cut short or the wrong one isn't read" {
+  (from, to) = each(
+    ("ORDER 7", "ORDER 77"),
+    ("OPEN", "ON HOLD"),
+    ("CHANGED BY ANN\n", ""),
+    ("1 LINES", "2 LINES"),
+    ("1 LINES", "0 LINES"),
+    ("1 LINES\n", ""),
+    ("X 12", "X 0"),
+    ("ALLOCATED 1", "ALLOCATED 3"),
+  )
+
+  var session = signed_on(["ORDER>", sheet.replace(from, to)])
+  expect session.open(7) fails Trouble { .. }
+}
+
+test "a line isn't confirmed if its product, pack size or quantity was misread" {
+  (product, summary) = each(
+    ("BEAN COMES IN PACKS OF 12", "ADD 2 PACKS OF BEANS"),
+    ("BEANS COMES IN PACKS OF 24", "ADD 2 PACKS OF BEANS"),
+    ("BEANS COMES IN PACKS OF 12", "ADD 22 PACKS OF BEANS"),
+  )
+
+  var session = signed_on(["PRODUCT>", "{product}\nPACKS>", "{summary}\nCONFIRM>"])
+  expect session.add_line("BEANS", 12, 2) fails Trouble { .. }
+  expect not typed().contains("Y")
+}
+
+test "a line counts only once it's confirmed as saved" {
+  ending = each("LINE SAVED\n", "")
+  var session = signed_on([
+    "PRODUCT>",
+    "BEANS COMES IN PACKS OF 12\nPACKS>",
+    "ADD 2 PACKS OF BEANS\nCONFIRM>",
+    "LINE BEANS 2 X 12 ALLOCATED 0\n{ending}ACTION>",
+  ])
+
+  if ending.is_empty() {
+    expect session.add_line("BEANS", 12, 2) fails Trouble { .. }
+  } else {
+    expect session.add_line("BEANS", 12, 2).allocated == 0 and typed() == "A,BEANS,2,Y,"
+  }
+}

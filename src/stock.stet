@@ -14,3 +14,14 @@ pub fn Line.is_for(self, item: Item) -> Bool {
 
   @product == item.product and @packs == item.units / @pack_size
 }
+
+pub type Status = open | released | canceled
+
+// The whole of an order.
+pub data Sheet {
+  status: Status,
+  customer: Text,
+  reference: Text,
+  changed_by: Text,
+  lines: List<Line>,
+}
