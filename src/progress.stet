@@ -49,6 +49,11 @@ pub fn Entry.is_settled(self) -> Bool { @stage is :finished | :left(_) }
 
 pub fn Entry.next_item(self) -> Item? { @order.items.get(@answers.size) }
 
+// The lines that are known to have gone in.
+pub fn Entry.lines(self) -> List<Line> {
+  @answers.filter_map(answer => if answer is :keyed(line) { line } else { none })
+}
+
 // Fails, and changes nothing, if the step can't come next.
 pub fn Entry.apply(edit self, step: Step) {
   claim @order == old @order
