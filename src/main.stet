@@ -1,10 +1,15 @@
+// keyonce key ORDERS --journal FOLDER --operator NAME --run PROGRAM [-- ARG...]
 // keyonce report --journal FOLDER
 import cli
+import exec
 import io
 import system
 import ./journal
+import ./keying
+import ./orders { Code, Order }
 import ./progress { Entry }
 import ./report
+import ./screen { Program }
 
 // Keys field orders into the stock program, once only.
 data Options {
@@ -13,21 +18,75 @@ data Options {
 }
 
 type Action =
+  // key a CSV file's orders, and any that are unfinished
+  | key(orders: cli.File, args: List<Text>, Keying)
   | report  // list every order in the journal
 
+data Keying {
+  run: cli.Setting,        // the stock program, which is given the ARGS
+  operator: Text,          // the name to sign on with, which nobody else should use
+  timeout: Timeout = 30s,  // how long the stock program may take to answer
+}
+
+type Timeout = Duration where it > 0s, "must be more than 0s"
+
 Options is cli.Cli { journal as "--journal FOLDER", command as "COMMAND" }
+Keying is cli.Cli { run as "--run PROGRAM", operator as "--operator NAME" }
+
+data Refused { why: Text }
+
+Refused is Shown {
+  fn text(self) -> Text { @why }
+}
 
 // The other exit codes are in `report.Standing`.
 const failed: u8 = 2
+
+// Long enough for a killed run's stock program to be gone.
+const lock_wait = 5s
 
 fn print_report(entries: [Entry]) -> u8 {
   io.write_stdout(report.text(entries))
   report.standing(entries).exit_code
 }
 
+fn read_orders(file: cli.File) -> List<Order> {
+  text = io.read_text(file.path())
+  orders.parse(text) catch e { fail Refused { why: "{file.text()}: {e}" } }
+}
+
+fn take_lock(folder: Path) -> io.File {
+  io.make_folders(folder)
+  lock = io.open_to_write("{folder}/lock")
+  lock.lock(lock_wait) catch io.Error { reason: :busy, .. } {
+    fail Refused { why: "another run is using the journal" }
+  }
+
+  lock
+}
+
+// Returns the entries of the batch, and of any other order that was unfinished.
+fn key(folder: Path, batch: [Order], program: Program, operator: Code) -> List<Entry> {
+  lock = take_lock(folder)
+  var (writer, entries) = journal.open(folder)
+  writer.accept(edit entries, batch)
+
+  var listed = Set.of(batch.map(order => order.tag()))
+  listed.extend(entries.filter_map((tag, entry) => if entry.is_settled() { none } else { tag }))
+  keying.key_all(edit writer, edit entries, program, lock, operator)
+  entries.filter_map((tag, entry) => if listed.has(tag) { entry } else { none })
+}
+
 fn run(options: Options) -> u8 {
+  folder = options.journal.path()
   match options.command {
-    :report => print_report(journal.read(options.journal.path()).values())
+    :report => print_report(journal.read(folder).values())
+    :key(file, args, how) => {
+      operator = Code.of(how.operator.upper_ascii())
+        else fail Refused { why: "--operator must be {orders.code_rule}" }
+      program = Program { command: exec.any_program(how.run.setting(), args), timeout: how.timeout }
+      print_report(key(folder, read_orders(file), program, operator))
+    }
   }
 }
 

@@ -12,6 +12,8 @@ const max_units = 999_999
 // hold a space or a control character.
 pub type Code = Text where is_code(it)
 
+pub const code_rule: Text = "1 to {max_code_size} letters, digits or any of - _ . /"
+
 pub type Units = Int where 1 <= it <= max_units
 
 pub data Item { product: Code, units: Units }
@@ -56,10 +58,7 @@ pub fn Order.is_same_as(self, other: Order) -> Bool {
 }
 
 fn read_code(cell: Str, column: Str, line: Int) -> Code {
-  Code.of(cell.upper_ascii()) else fail BadRow {
-    line,
-    problem: "the {column} must be 1 to {max_code_size} letters, digits or any of - _ . /",
-  }
+  Code.of(cell.upper_ascii()) else fail BadRow { line, problem: "the {column} must be {code_rule}" }
 }
 
 fn read_units(units: Int, line: Int) -> Units {
