@@ -1,6 +1,8 @@
 // These tests run the real driver and the real stand-in together, on a simulated machine.
 import json
-import server/scenarios { CommandResult, read_file, run_command, write_file }
+import server/scenarios {
+  CommandResult, power_loss, read_file, remove_file, run_command, start_command, wait, write_file,
+}
 import ./stockroom/depot { Depot }
 import ./stockroom/main as stockroom
 
@@ -92,5 +94,143 @@ test "a journal that's missing or damaged isn't reported as empty" with scenario
     write_file("j/orders.journal", "00000000 \{\"\n00000000 \{\"\n")
     expect run_command(each("report --journal j", key_command))
       == CommandResult { exit_code: 2, stderr: "keyonce: the journal is damaged at line 1\n" }
+  })
+}
+
+// The driver saves this order in four changes: its heading, each line, and its release.
+const one_order: Text = header + "F1,C100,BEANS,30\nF1,C100,RICE,5\n"
+const one_order_keyed: List<Text> = ["C100 released BEANS:2/2 RICE:5/5"]
+
+// Runs the driver until the stock program dies, with this many changes saved and the last of them
+// not confirmed. Then the whole machine loses power.
+fn cut_after(saves: Int) {
+  expect run_command("{key_command} --cut {saves}").exit_code == 3
+  power_loss()
+}
+
+// A person uses the stock program, and types each word and then Enter.
+fn by_hand(words: Str) {
+  typed = words.replace(" ", "\r") + "\r"
+  expect run_command("d", input: typed, program: "stockroom").exit_code == 0
+}
+
+fn change_records(change: fn(edit Depot)) {
+  var changed = records()
+  change(edit changed)
+  write_file("d/depot.json", json.encode(changed))
+}
+
+// Runs the driver, and expects it to leave all of `one_order` without touching anything.
+fn expect_left_alone(exit_code: Int, note: Str) {
+  before = records()
+  result = run_command(key_command)
+  expect records() == before
+  expect result.exit_code == exit_code and result.stdout.count(note) == 2
+  expect result.stdout.ends_with("""
+    BEANS         30         0        0          30
+    RICE           5         0        0           5
+
+    """)
+}
+
+test "a change that went in unconfirmed isn't made again" with scenarios {
+  with_depot(one_order, () => {
+    cut_after(each(1..=4))
+    expect run_command(key_command).exit_code == 0
+    expect keyed() == one_order_keyed
+  })
+}
+
+test "an order gets there even if the power fails after every change" with scenarios {
+  with_depot(one_order, () => {
+    for _ in 0..4 { cut_after(1) }
+    expect run_command(key_command).exit_code == 0
+    expect keyed() == one_order_keyed
+  })
+}
+
+test "a doubtful order that never went in is entered, but only after a search" with scenarios {
+  with_depot(one_order, () => {
+    cut_after(1)
+    change_records((edit depot) => {
+      depot.orders = Map()
+      depot.is_index_damaged = true
+    })
+
+    expect_left_alone(3, "pending: may be partly keyed")
+
+    change_records((edit depot) => depot.is_index_damaged = false)
+    expect run_command(key_command).exit_code == 0
+    expect keyed() == one_order_keyed
+  })
+}
+
+test "a doubtful line keeps the pack size that it was keyed with" with scenarios {
+  with_depot(one_order, () => {
+    cut_after(2)
+    change_records((edit depot) => for _, edit product in depot.products { product.pack_size = 2 })
+    expect run_command(key_command).stdout.ends_with("""
+      BEANS         30        24        6           0
+      RICE           5         4        1           0
+
+      """)
+    expect keyed() == ["C100 released BEANS:2/2 RICE:2/2"]
+  })
+}
+
+test "an order that a clerk has edited is left alone" with scenarios {
+  with_depot(one_order, () => {
+    cut_after(each(1..=4))
+    by_hand("ann 3 1001 {each("A RICE 5 Y", "A OIL 1 Y", "D BEANS Y", "R Y", "C Y")} X 9")
+    expect_left_alone(1, "clerk: someone else has edited the order")
+  })
+}
+
+test "so is one that was edited under the driver's own name" with scenarios {
+  with_depot(one_order, () => {
+    cut_after(3)
+    by_hand("robot 3 1001 {each("A RICE 5 Y", "A OIL 1 Y", "D BEANS Y", "C Y")} X 9")
+    expect_left_alone(1, "clerk: the order isn't as it was keyed")
+  })
+}
+
+test "an order whose tag was removed or copied isn't entered again" with scenarios {
+  with_depot(one_order, () => {
+    cut_after(2)
+    (words, note) = each(
+      ("3 1001 T PHONED X", "clerk: the order went in, but its tag can't be found now"),
+      ("1 C100 {orders.tag_for("F1")} Y", "clerk: several orders have its tag"),
+    )
+
+    by_hand("ann {words} 9")
+    expect_left_alone(1, note)
+  })
+}
+
+test "losing the journal doesn't get an order keyed twice" with scenarios {
+  with_depot(one_order, () => {
+    expect run_command(key_command).exit_code == 0
+    remove_file("j/orders.journal")
+    expect_left_alone(1, "clerk: an order has its tag, but wasn't keyed with this journal")
+  })
+}
+
+test "an order that a clerk has open waits, and doesn't hold up the others" with scenarios {
+  with_depot(one_order, () => {
+    cut_after(2)
+    clerk = start_command("d", program: "stockroom")
+    clerk.type_text("ann\r3\r1001\r")
+    wait(1s)
+
+    write_file("orders.csv", header + "F2,C200,RICE,1\n")
+    result = run_command(key_command)
+    expect result.exit_code == 3
+    expect result.stderr == "keyonce: order F1: the stock program said \"*** ORDER IN USE\"\n"
+    expect keyed() == ["C100 open BEANS:2/2", "C200 released RICE:1/1"]
+
+    clerk.type_text("X\r9\r")
+    expect clerk.wait_for_exit(1s) == 0
+    expect run_command(key_command).stdout.count("\nF1 ") == 2
+    expect keyed() == one_order_keyed + ["C200 released RICE:1/1"]
   })
 }
