@@ -11,7 +11,8 @@ import ./progress { Entry, Step }
 // Every order in the journal by its tag, oldest first.
 pub type Entries = Map<Text, Entry>
 
-pub unique type Journal { file: io.Appender }
+// `disk` is the journal's folder, or none if its file system can't be flushed as a whole.
+pub unique type Journal { file: io.Appender, disk: io.Folder? }
 
 pub data Damaged { line: Int }
 
@@ -92,13 +93,28 @@ pub fn read(folder: Path) -> Entries {
   entries
 }
 
+// Makes all that any program has written to the folder's file system durable. Returns false where
+// that isn't supported.
+fn flush(disk: io.Folder) -> Bool {
+  match FileControl.sync_filesystem(disk.handle) {
+    :done => true
+    :failed(:invalid) => false
+    :failed(reason) => fail disk.error("", reason)
+    :timed_out | :canceled | :malformed => fail disk.error("", :canceled)
+  }
+}
+
 // Opens the journal to add to it, and makes it if it's missing.
 pub fn open(folder: Path) -> (Journal, Entries) {
   var file = io.open_appender(file_in(folder))
   (entries, end) = replay(file.file.read_all())
   file.cut_to(end)
   file.sync()  // The last run may have been killed between a write and its sync.
-  (Journal { file }, entries)
+
+  disk = io.Folder.open_to_edit(folder)
+  if flush(disk) { return (Journal { file, disk }, entries) }
+  Log.line("keyonce: this disk can't be flushed, so the stock program has to sync its own files")
+  (Journal { file, disk: none }, entries)
 }
 
 fn Journal.write(edit self, record: Record) {
@@ -133,5 +149,9 @@ pub fn Journal.record(edit self, edit entry: Entry, step: Step) {
   claim if succeeds { io.Appender.sync returned _ }
 
   entry.apply(step) catch _ { panic("steps are taken in turn") }
+
+  // What the stock program shows may be only in the system's cache. If the journal reached the disk
+  // first, a power cut could leave an order that's listed as supplied, and isn't there.
+  if @disk is some(disk) and not flush(disk) { fail disk.error("", :invalid) }
   @write(:step(entry.order.id, step))
 }

@@ -1,4 +1,4 @@
-import system { FakeDisk }
+import system { FakeDisk, FakeLog }
 import ./samples { entry_after, order, steps }
 
 with Fs, Disk, FileInfo, FileControl = FakeDisk.new()
@@ -66,4 +66,21 @@ test "a batch that reuses an id is refused whole" {
   batch = [Order { ..order(), id: "F2" }, Order { ..order(), customer: "C2" }]
   expect journal.accept(edit entries, batch) fails Conflict { id: "F1" }
   expect entries.size == 1 and read("j").size == 1
+}
+
+test "what the stock program wrote is on the disk before a step that tells of it" {
+  record_steps(steps()[..4])
+  var (journal, entries) = open("j")
+  edit entry = entries.get(order().tag()) else panic("it was accepted")
+  io.save("stock", "released", durable: false)
+  journal.record(edit entry, :finish)
+
+  Disk.restart(each(0..10))
+  expect io.read_text("stock") == "released"
+}
+
+test "a disk that can't be flushed as a whole gets a warning" with Log = FakeLog.new() {
+  FileControl.sync_filesystem.answer_next(:failed(:invalid))
+  record_steps(steps())
+  expect read("j").values() == [entry_after(steps())] and Log.lines.size == 1
 }

@@ -1,9 +1,10 @@
 // These tests run the real driver and the real stand-in together, on a simulated machine.
 import json
+import tasks
 import server/scenarios {
   CommandResult, power_loss, read_file, remove_file, run_command, start_command, wait, write_file,
 }
-import ./stockroom/depot { Depot }
+import ./stockroom/depot { Depot, Product }
 import ./stockroom/main as stockroom
 
 const demo_depot: [u8] = embed "../demo/depot.json"
@@ -232,5 +233,117 @@ test "an order that a clerk has open waits, and doesn't hold up the others" with
     expect clerk.wait_for_exit(1s) == 0
     expect run_command(key_command).stdout.count("\nF1 ") == 2
     expect keyed() == one_order_keyed + ["C200 released RICE:1/1"]
+  })
+}
+
+test "whatever fails, and whenever, running it again keys the order once" with scenarios {
+  with_depot(one_order, () => {
+    _ = simulate(() => run_command(key_command))
+    expect run_command(key_command).exit_code == 0
+    expect keyed() == one_order_keyed
+  })
+}
+
+test "the same holds if it fails again while it recovers" with scenarios {
+  with_depot(one_order, () => {
+    cut_after(2)
+    _ = simulate(() => run_command(key_command))
+    expect run_command(key_command).exit_code == 0
+    expect keyed() == one_order_keyed
+  })
+}
+
+test "several runs at once key each order once" with scenarios {
+  with_depot(one_order, () => {
+    results = simulate(only: [], () => tasks.map_index(3, _ => run_command(key_command)))
+    expect keyed() == one_order_keyed
+    for result in results {
+      expect result.exit_code == 0
+        or result
+          == CommandResult { exit_code: 2, stderr: "keyonce: another run is using the journal\n" }
+    }
+  })
+}
+
+test "orders wait if the stock program never lets it sign on" with scenarios {
+  with_depot(one_order, () => {
+    Exec.register_once("stockroom", exec.Script { steps: [:stdout("REINDEXING"), :sleep(1h)] })
+    result = run_command(key_command)
+    expect result.exit_code == 3 and result.stdout.count("pending: not keyed yet") == 2
+    expect result.stderr
+      == "keyonce: can't sign on: the stock program gave no prompt in 30s, and last showed \"REINDEXING\"\n"
+
+    expect run_command(key_command).exit_code == 0
+    expect keyed() == one_order_keyed
+  })
+}
+
+// A small world, so that orders often want the same product, and stock often runs out.
+type Small = Int where 1 <= it <= 9
+type Goods = a | b | c  // The depot has no c.
+type OrderId = f1 | f2 | f3
+data Wanted { order: OrderId, goods: Goods, units: Small }
+data Shelf { pack_size: Small, packs: Small }
+type Rows = List<Wanted> where it.size <= 6
+type Cuts = List<Small> where it.size <= 3
+
+test "after any cuts, the depot and the report agree with a plain model" (
+  rows: Rows,
+  shelves: [Shelf; 2],
+  cuts: Cuts,
+) with scenarios {
+  file = header + rows.map(row => "{row.order},C100,{row.goods},{row.units}\n").join("")
+  with_depot(file, () => {
+    change_records(
+      (edit depot) => for at, shelf in shelves {
+        depot.products[if at == 0 { "A" } else { "B" }] = Product {
+          pack_size: shelf.pack_size,
+          packs_in_stock: shelf.packs,
+        }
+      }
+    )
+
+    for saves in cuts {
+      _ = run_command("{key_command} --cut {saves}")
+      power_loss()
+    }
+
+    result = run_command(key_command)
+    expect result.exit_code == if rows.any(row => row.goods is :c) { 1 } else { 0 }
+    listed = result.stdout.lines().map(line => line.words().list().join(" "))
+    in_depot = records().orders.values()
+    expect in_depot.size == OrderId.all.count(id => rows.any(row => row.order == id))
+    expect in_depot.all(order => order.status is not :open)
+
+    for goods in Goods.all {
+      code = goods.name.upper_ascii()
+      var ordered = 0, packs_wanted = 0
+      for id in OrderId.all {
+        units =
+          rows.filter(row => row.order == id and row.goods == goods).sum(row => Int(row.units))
+        if units == 0 { continue }
+        ordered += units
+        shelf = shelves.get(Int(goods)) else continue
+        packs_wanted += units / shelf.pack_size
+
+        // Which order gets scarce stock depends on the cuts, so look at what this one was given.
+        name = id.name.upper_ascii()
+        tag = orders.tag_for(name)
+        at = in_depot.find_where(order => order.reference == tag) else panic("it was keyed")
+        lines = in_depot[at].lines.filter(line => line.product == code)
+        expect lines.size <= 1 and lines.sum(line => Int(line.packs)) == units / shelf.pack_size
+        given = lines.sum(line => line.allocated * line.pack_size)
+        row = "{name} C100 {tag} {1001 + at} {code} {units} {given} {units - given} 0"
+        expect listed.any(line => line.starts_with(row))
+      }
+
+      if ordered == 0 { continue }
+      if shelves.get(Int(goods)) is some(shelf) {
+        supplied = min(packs_wanted, shelf.packs) * shelf.pack_size
+        expect listed.has("{code} {ordered} {supplied} {ordered - supplied} 0")
+      } else {
+        expect listed.has("{code} {ordered} 0 0 {ordered}")
+      }
+    }
   })
 }

@@ -2,12 +2,13 @@
 import io
 import json { Json }
 
-pub type Count = Int where 0 <= it <= 999_999_999
+pub type Count = Int where 0 <= it
 pub type Quantity = Int where 1 <= it <= 999_999
 
 pub data Product { pack_size: Quantity, packs_in_stock: Count }
 
 pub data Line { product: Text, pack_size: Quantity, packs: Quantity, allocated: Count }
+  where allocated <= packs
 
 pub type Status = open | released | canceled
 
@@ -28,20 +29,27 @@ pub data Depot {
 
 pub Depot is Json
 
+// The file was edited by hand, and something that's in use was removed.
+pub data Missing { what: Text }
+
+Missing is Shown {
+  fn text(self) -> Text { "depot.json has no {@what}" }
+}
+
 const first_order_number = 1001
 
 pub fn load(folder: Path) -> Depot { json.decode_strict<Depot>(io.read("{folder}/depot.json")) }
 
 // Saves a change durably. Several operators may be signed on at once.
-pub fn change(folder: Path, apply: fn(edit Depot)) {
+pub fn change(folder: Path, apply: fn(edit Depot) fails Missing) {
   _lock = io.lock("{folder}/depot.lock")
   var depot = load(folder)
   apply(edit depot)
   io.save("{folder}/depot.json", json.encode(depot))
 }
 
-pub fn Depot.order(self, number: Int) -> edit Order {
-  @orders.get(number) else panic("orders are never removed")
+pub fn Depot.order(self, number: Int) -> edit Order fails Missing {
+  @orders.get(number) else fail Missing { what: "order {number}" }
 }
 
 // Returns the order's number. Nothing stops two orders from having the same reference.
@@ -53,8 +61,8 @@ pub fn Depot.add_order(edit self, take order: Order) -> Int {
 
 // Takes as many of the packs from stock as it has.
 pub fn Depot.add_line(edit self, number: Int, code: Str, packs: Quantity) -> Line {
-  edit order = @orders.get(number) else panic("orders are never removed")
-  edit product = @products.get(code) else panic("products are never removed")
+  edit order = @orders.get(number) else fail Missing { what: "order {number}" }
+  edit product = @products.get(code) else fail Missing { what: "product {code}" }
   allocated = min(packs, product.packs_in_stock)
   product.packs_in_stock -= allocated
   line = Line { product: code, pack_size: product.pack_size, packs, allocated }
@@ -64,8 +72,8 @@ pub fn Depot.add_line(edit self, number: Int, code: Str, packs: Quantity) -> Lin
 
 // Removes the order's lines for this product, and puts their packs back in stock.
 pub fn Depot.delete_lines(edit self, number: Int, code: Str) {
-  edit order = @orders.get(number) else panic("orders are never removed")
-  edit product = @products.get(code) else panic("products are never removed")
+  edit order = @orders.get(number) else fail Missing { what: "order {number}" }
+  edit product = @products.get(code) else fail Missing { what: "product {code}" }
   for line in order.lines {
     if line.product == code { product.packs_in_stock += line.allocated }
   }
@@ -75,11 +83,11 @@ pub fn Depot.delete_lines(edit self, number: Int, code: Str) {
 
 // A canceled order gives up its stock.
 pub fn Depot.set_status(edit self, number: Int, status: Status) {
-  edit order = @orders.get(number) else panic("orders are never removed")
+  edit order = @orders.get(number) else fail Missing { what: "order {number}" }
   order.status = status
   if status is not :canceled { return }
   for edit line in order.lines {
-    edit product = @products.get(line.product) else panic("products are never removed")
+    edit product = @products.get(line.product) else fail Missing { what: "product {line.product}" }
     product.packs_in_stock += line.allocated
     line.allocated = 0
   }

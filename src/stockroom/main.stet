@@ -3,7 +3,7 @@
 // A stand-in for the depot's old stock program, to try the driver against. SCREENS.md describes it.
 import cli
 import io
-import ./depot { Depot, Line, Order, Quantity, Status }
+import ./depot { Depot, Line, Missing, Order, Quantity, Status }
 
 // A stand-in for an old stock program.
 data Options {
@@ -58,7 +58,7 @@ fn line_text(line: Line) -> Text {
   "LINE {line.product.pad_end(20)} {line.packs} X {line.pack_size} ALLOCATED {line.allocated}"
 }
 
-fn Session.save(edit self, apply: fn(edit Depot)) {
+fn Session.save(edit self, apply: fn(edit Depot) fails Missing) {
   depot.change(@folder, apply)
   if edit @saves_until_cut is some(left) {
     left -= 1
@@ -66,7 +66,7 @@ fn Session.save(edit self, apply: fn(edit Depot)) {
   }
 }
 
-fn Session.save_order(edit self, number: Int, apply: fn(edit Depot)) {
+fn Session.save_order(edit self, number: Int, apply: fn(edit Depot) fails Missing) {
   operator = copy @operator
   @save((edit records) => {
     apply(edit records)

@@ -1,4 +1,4 @@
-import server/scenarios { run_command }
+import server/scenarios { read_file, run_command, write_file }
 
 const records = `{"customers":["C1"],"products":{"BEANS":{"pack_size":12,"packs_in_stock":3}}}`
 
@@ -39,5 +39,14 @@ test "a cut saves the order without confirming it, and it can be keyed twice" wi
     expect session("d --cut 1", "ann 1 C1 R1 Y 9").ends_with("CONFIRM> Y\n")
     expect session("d", "ann 1 C1 R1 Y 2 R1 9")
       .contains("ORDER 1001 FOR C1\nORDER 1002 FOR C1\n2 FOUND")
+  })
+}
+
+test "a product that was removed by hand is an error" with scenarios {
+  with_depot(() => {
+    _ = session("d", "ann 1 C1 R1 Y 3 1001 A BEANS 1 Y X 9")
+    saved = read_file("d/depot.json") else panic("it was saved")
+    write_file("d/depot.json", saved.replace(`"BEANS":`, `"PEAS":`))
+    expect run_command("d", input: "ann\r3\r1001\rC\rY\r").exit_code == 2
   })
 }
