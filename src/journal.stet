@@ -147,6 +147,8 @@ pub fn Journal.accept(edit self, edit entries: Entries, batch: [Order]) {
 // ahead of the file, so the run has to end.
 pub fn Journal.record(edit self, edit entry: Entry, step: Step) {
   claim if succeeds { io.Appender.sync returned _ }
+  claim entry.order == (old entry).order
+  claim if succeeds and step is :answer(answer) { entry.answers == (old entry).answers + [answer] }
 
   entry.apply(step) catch _ { panic("steps are taken in turn") }
 

@@ -4,13 +4,24 @@ import io
 import system
 import ./dialogue { Session }
 import ./journal { Entries, Journal }
-import ./orders { Code, Item }
+import ./orders { Code, Item, Order }
 import ./progress { Answer, Entry }
 import ./recovery { compare, final_status, plan }
 import ./screen { Program, Trouble }
 
 // Returns the order's number, or none if it has been left for a clerk.
 fn find_or_enter(edit session: Session, edit journal: Journal, edit entry: Entry) -> Int? {
+  // An order is entered at most once, only when a search for its tag has just found nothing, and
+  // only when the journal says that it's being entered and has never seen it go in.
+  claim Session.create.calls.size <= 1
+  claim before Session.create(_, customer, reference) {
+    customer == (old entry).order.customer
+      and reference == (old entry).order.tag()
+      and (old entry).stage is :waiting | :begun
+      and last Session.search(tag: reference) returned []
+      and Journal.record(step: :begin) returned _
+  }
+
   tag = entry.order.tag()
   number = match plan(entry, session.search(tag)) {
     :resume(found) => found
@@ -33,10 +44,24 @@ fn find_or_enter(edit session: Session, edit journal: Journal, edit entry: Entry
 
 // Returns none if the stock program saved some other line than the one that was confirmed.
 fn key_item(edit session: Session, item: Item) -> Answer? {
+  // An item gets at most one line, of as many whole packs as it fills.
+  claim Session.add_line.calls.size <= 1
+  claim before Session.add_line(_, product, pack_size, packs) {
+    product == item.product and packs * pack_size <= item.units < (packs + 1) * pack_size
+  }
+
   pack_size = session.pack_size(item.product) else return :unknown_product
   if item.units < pack_size { return :under_one_pack }
   line = session.add_line(item.product, pack_size, item.units / pack_size)
   if line.is_for(item) { :keyed(line) } else { none }
+}
+
+spec fn is_ours(order: Order, number: Int, operator: Code) -> Bool {
+  last Session.open(number: number) returned sheet
+    and sheet.changed_by == operator
+    and sheet.status is :open
+    and sheet.customer == order.customer
+    and sheet.reference == order.tag()
 }
 
 // Opens the order, and settles it. The comparison stays true meanwhile, since it's locked.
@@ -47,6 +72,25 @@ fn complete(
   number: Int,
   operator: Code,
 ) {
+  // Nothing is changed unless the order, as it was just shown, is the driver's own and still open.
+  claim before Session.add_line(_, _, _, _) { is_ours((old entry).order, number, operator) }
+  claim before Session.conclude(_, concluded, _) {
+    concluded == number and is_ours((old entry).order, number, operator)
+  }
+
+  // No line is added for a product that the order already has.
+  claim before Session.add_line(_, added, _, _) { Session.add_line(product: added) never called }
+  claim before Session.add_line(_, product, _, _) {
+    last Session.open returned sheet and every line in sheet.lines { line.product != product }
+  }
+
+  // Every line is for one of this order's items, and is no more than was ordered.
+  claim before Session.add_line(_, product, pack_size, packs) {
+    any item in (old entry).order.items {
+      item.product == product and packs * pack_size <= item.units
+    }
+  }
+
   match compare(entry, session.open(number), operator) {
     :altered(reason) => return journal.record(edit entry, :leave(reason))
     :already_concluded => return journal.record(edit entry, :finish)
@@ -55,6 +99,11 @@ fn complete(
   }
 
   while entry.next_item() is some(item) {
+    invariant entry.order == (old entry).order
+    invariant every later in entry.answers.size..(old entry).order.items.size {
+      Session.add_line(product: (old entry).order.items[later].product) never called
+    }
+
     answer = key_item(edit session, item) else return journal.record(edit entry, :leave(:different))
     journal.record(edit entry, :answer(answer))
   }

@@ -4,12 +4,18 @@ import cli
 import exec
 import io
 import system
+import ./dialogue
 import ./journal
 import ./keying
 import ./orders { Code, Order }
 import ./progress { Entry }
 import ./report
 import ./screen { Program }
+
+// The stock program is only changed by way of the functions whose claims say when it may be.
+claim never uses dialogue.Session.create except [keying.find_or_enter]
+claim never uses dialogue.Session.add_line except [keying.complete]
+claim never uses dialogue.Session.conclude except [keying.complete]
 
 // Keys field orders into the stock program, once only.
 data Options {
