@@ -1,0 +1,50 @@
+#!/bin/sh
+# Keys a day's orders twice: once undisturbed, and once with the driver killed again and again. The
+# stock program's records and the report have to come out the same.
+set -eu
+
+orders=${ORDERS:-40}
+products=${PRODUCTS:-60}
+
+# The first order has every product, so its lines fill several screens. The others have five.
+awk -v orders="$orders" -v products="$products" 'BEGIN {
+  print "order,customer,product,units"
+  for (order = 0; order < orders; order++)
+    for (line = 0; line < (order == 0 ? products : 5); line++)
+      printf "F%d,C1,P%d,%d\n", order, (order * 7 + line) % products, 1 + (order * 13 + line * 31) % 90
+}' > orders.csv
+
+for folder in calm rough; do
+  mkdir "$folder"
+  awk -v products="$products" 'BEGIN {
+    printf "{\"customers\":[\"C1\"],\"products\":{"
+    for (at = 0; at < products; at++)
+      printf "%s\"P%d\":{\"pack_size\":%d,\"packs_in_stock\":40}", at ? "," : "", at, 1 + at % 12
+    print "}}"
+  }' > "$folder/depot.json"
+done
+
+# Keys the orders in this folder, and kills the driver after this many seconds, unless that's 0.
+key() {
+  timeout --foreground --signal KILL "$2" "$PROGRAM" key orders.csv --journal "$1/journal" \
+    --operator robot --run "$BIN/stockroom" -- "$1" > "$1/report"
+}
+
+key calm 0
+
+# Each run gets a little longer, so that a slow machine finishes too.
+kills=0
+while :; do
+  code=0
+  key rough "$((2 + kills + kills * kills / 20))e-3" || code=$?
+  if [ "$code" = 0 ]; then break; fi
+  # `timeout` gives 124 in place of 137 if the driver exited just as its time ran out.
+  [ "$code" = 137 ] || [ "$code" = 124 ] || { echo "exit code $code after $kills kills"; exit 1; }
+  kills=$((kills + 1))
+done
+
+echo "killed $kills times"
+[ "$kills" -gt 0 ]
+cmp calm/depot.json rough/depot.json
+diff calm/report rough/report
+[ "$(grep -o '"reference"' rough/depot.json | wc -l)" -eq "$orders" ]
