@@ -2,11 +2,16 @@
 
 ## Open questions for the owner
 1. **What do the real stock program's screens say?** SPEC.md doesn't name the program, so the
-   driver is written for a made-up one, and the project has a stand-in that behaves that way.
-2. **Does the real program keep what it has confirmed?** The driver takes it that it does, and only
-   doubts what it typed and saw no confirmation for.
+   driver is written for the made-up one in SCREENS.md. The rules below need the real one to search
+   by reference, to show who last changed an order, and to lock an order that's being amended.
+2. **Does the real program write a change to its files before it confirms it?** The driver takes it
+   that it does, on this machine, though it needn't sync them. A finished order isn't checked again.
+   Over telnet or ssh, neither that nor the end of an old session would be in the driver's hands.
 3. **Should a part pack be rounded up?** It isn't. 30 units in packs of 12 are keyed as 2 packs, and
    the other 6 units are shorted.
+4. **Can clerks be told to leave tags alone?** The tag is the only trace of an order whose number
+   never reached the journal. If a clerk overwrites it on such an order, which has no lines yet, the
+   search shows that the order is absent, and it's entered again.
 
 ## Rules that must always hold
 1. **No order goes in twice.** An order is entered only after a successful search shows that it's
@@ -18,3 +23,25 @@
 5. **No order is forgotten.** Whenever the power fails, running the same command again finishes the
    work, or names what a clerk has to look at.
 6. **What's listed as supplied really went in.**
+
+## Other rules
+- Ids, codes and the operator's name are put in capitals. Each is 1 to 20 letters, digits or
+  `- _ . /`, and an order has 1 to 999,999 units of a product.
+- An order's rows for the same product are added up, and keyed as one line.
+- A file with a bad row, or with a known id whose order has changed, is refused whole.
+- Orders are keyed oldest first. A shortage is final, and nothing is put on back order.
+- An unknown product is left for a clerk, and the rest of its order is released. An order in which
+  no line could be keyed is canceled.
+- All of an order's units are unresolved while it's pending, or once it's left for a clerk, even if
+  some of its lines went in. An order that's left for a clerk is never touched again.
+- An order is also left for a clerk if its customer is unknown, if it differs from the journal, if it
+  went in and can't be found, if several orders have its tag, or if it was keyed with another journal.
+- A partial order that was keyed under another operator name counts as edited by someone else.
+- Any other trouble, such as a failed search, a hang or an order that's in use, leaves that order
+  pending until the next run. The stock program is started again for the next order.
+- `key` lists its file's orders, and any others that were pending when it began.
+- A run waits up to 5 s for another to let go of the journal.
+- A torn last record in the journal is dropped. Any earlier damage stops the program. The journal
+  can then be moved aside, and the orders that already went in will be left for a clerk.
+- Where the file system can't be flushed as a whole, as on FAT or before Linux 5.17, the driver warns
+  and goes on.
