@@ -117,8 +117,13 @@ pub fn open(folder: Path) -> (Journal, Entries) {
   (Journal { file, disk: none }, entries)
 }
 
+spec fn has_written_and_synced() -> Bool {
+  io.Appender.add returned _
+    and after io.Appender.add(_, _) returned _ { io.Appender.sync returned _ }
+}
+
 fn Journal.write(edit self, record: Record) {
-  claim if succeeds { io.Appender.sync returned _ }
+  claim if succeeds { has_written_and_synced() }
 
   @file.add(encode(record))
   @file.sync()
@@ -146,7 +151,7 @@ pub fn Journal.accept(edit self, edit entries: Entries, batch: [Order]) {
 // Takes the step, and returns once it would survive a power cut. After a failure the entry may be
 // ahead of the file, so the run has to end.
 pub fn Journal.record(edit self, edit entry: Entry, step: Step) {
-  claim if succeeds { io.Appender.sync returned _ }
+  claim if succeeds { has_written_and_synced() }
   claim entry.order == (old entry).order
   claim if succeeds and step is :answer(answer) { entry.answers == (old entry).answers + [answer] }
 
