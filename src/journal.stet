@@ -93,9 +93,17 @@ pub fn read(folder: Path) -> Entries {
   entries
 }
 
+spec fn has_flushed() -> Bool { last FileControl.sync_filesystem returned :done }
+
+spec fn cannot_flush() -> Bool { last FileControl.sync_filesystem returned :failed(:invalid) }
+
 // Makes all that any program has written to the folder's file system durable. Returns false where
 // that isn't supported.
 fn flush(disk: io.Folder) -> Bool {
+  claim if succeeds {
+    if result { has_flushed() } else { cannot_flush() }
+  }
+
   match FileControl.sync_filesystem(disk.handle) {
     :done => true
     :failed(:invalid) => false
@@ -106,6 +114,17 @@ fn flush(disk: io.Folder) -> Bool {
 
 // Opens the journal to add to it, and makes it if it's missing.
 pub fn open(folder: Path) -> (Journal, Entries) {
+  // Nothing that it has read can be taken back by a later power cut.
+  claim if succeeds {
+    io.Appender.cut_to returned _
+      and after io.Appender.cut_to(_, _) returned _ { io.Appender.sync returned _ }
+  }
+
+  // Flushing is only given up where the system says that it isn't supported.
+  claim if succeeds {
+    if result.0.disk is none { cannot_flush() } else { has_flushed() }
+  }
+
   var file = io.open_appender(file_in(folder))
   (entries, end) = replay(file.file.read_all())
   file.cut_to(end)
@@ -152,6 +171,8 @@ pub fn Journal.accept(edit self, edit entries: Entries, batch: [Order]) {
 // ahead of the file, so the run has to end.
 pub fn Journal.record(edit self, edit entry: Entry, step: Step) {
   claim if succeeds { has_written_and_synced() }
+  claim before io.Appender.add(_, _) { (old self).disk is none or has_flushed() }
+  claim (@disk is none) == ((old self).disk is none)
   claim entry.order == (old entry).order
   claim if succeeds and step is :answer(answer) { entry.answers == (old entry).answers + [answer] }
 

@@ -84,3 +84,34 @@ test "a disk that can't be flushed as a whole gets a warning" with Log = FakeLog
   record_steps(steps())
   expect read("j").values() == [entry_after(steps())] and Log.lines.size == 1
 }
+
+test "a disk error isn't taken for a disk that can't be flushed" {
+  record_steps([])
+  FileControl.sync_filesystem.answer_next(
+    each(:failed(:other), :failed(:full), :canceled, :malformed)
+  )
+  expect open("j") fails io.Error { .. }
+}
+
+test "a step isn't written if the flush before it fails" {
+  record_steps(steps()[..4])
+  before = saved()
+  var (journal, entries) = open("j")
+  edit entry = entries.get(order().tag()) else panic("it was accepted")
+  FileControl.sync_filesystem.answer_next(each(:failed(:other), :failed(:invalid), :canceled))
+  expect journal.record(edit entry, :finish) fails io.Error { .. }
+  expect saved() == before
+}
+
+test "a step that a killed run hadn't synced is safe once it's been read" with Log = FakeLog.new() {
+  record_steps([])
+  io.open_to_write("j/orders.journal").add(encode(:step("F1", :begin)))
+
+  // A flush of the whole disk would sync the journal too.
+  FileControl.sync_filesystem.answer_next(:failed(:invalid))
+  (_, entries) = open("j")
+  expect entries.values() == [entry_after([:begin])]
+
+  Disk.restart(each(0..10))
+  expect read("j") == entries
+}
