@@ -48,8 +48,10 @@ fn intact_payload(line: [u8]) -> [u8]? {
   if sum == checksum(payload).bytes { payload } else { none }
 }
 
-fn starts_like_a_record(line: [u8]) -> Bool {
-  line.slice(checksum_size, checksum_size + 3) is some(start) and start == ` {"`.bytes
+// A record's only space follows its checksum. This doesn't go by lines, since the newline between
+// two records may be what's damaged.
+fn has_second_record(rest: [u8]) -> Bool {
+  rest.size > checksum_size and rest[checksum_size + 1..].contains(` {"`)
 }
 
 fn apply(edit entries: Entries, take record: Record) -> Bool {
@@ -79,10 +81,8 @@ fn replay(contents: [u8]) -> (Entries, Size) {
     line_number += 1
   }
 
-  // A power cut can't explain a bad line that has another record after it.
-  if contents[end..].cut('\n') is (_, some(later)) and later.split('\n').any(starts_like_a_record) {
-    fail Damaged { line: line_number }
-  }
+  // A power cut can't explain a bad record that has another after it.
+  if has_second_record(contents[end..]) { fail Damaged { line: line_number } }
 
   (entries, end)
 }

@@ -115,3 +115,18 @@ test "a step that a killed run hadn't synced is safe once it's been read" with L
   Disk.restart(each(0..10))
   expect read("j") == entries
 }
+
+test "any one damaged byte before the last record is refused" {
+  record_steps(steps()[..2])
+  earlier = saved().size
+  record_steps(steps()[2..3])
+  whole = saved()
+  byte: u8 = each(0, '\n', ' ', '7')
+  for at in 0..earlier {
+    if whole[at] == byte { continue }
+    var damaged = copy whole
+    damaged[at] = byte
+    line = whole[..at].count(kept => kept == '\n') + 1
+    expect replay(damaged) fails Damaged { line }
+  }
+}
