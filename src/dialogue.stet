@@ -60,23 +60,43 @@ pub fn Session.sign_off(take self) {
   screen.hang_up()
 }
 
+const menu: Text = "1 NEW ORDER  2 FIND ORDERS  3 AMEND ORDER  9 SIGN OFF"
+
+// The page is the whole answer to a search for this tag, and has nothing else on it but the menu.
+spec fn says_absent(lines: [Text], tag: Str) -> Bool {
+  said = lines.filter(line => line != "" and line != menu)
+  said.size == 2 and said[0] == "ORDERS WITH REFERENCE {tag}" and said[1] == "0 FOUND"
+}
+
 // Returns the orders in a search's results, or none unless the list is whole and is for this tag.
+// Any other line might be a garbled order or refusal, wherever it is.
 fn read_search(lines: [Text], tag: Str) -> List<Int>? {
-  heading = try lines.find_where(line => line == "ORDERS WITH REFERENCE {tag}")
+  claim (result is some(numbers) and numbers.is_empty()) == says_absent(lines, tag)
+
+  said = lines.filter(line => line != "" and line != menu)
+  if said.size < 2 or said[0] != "ORDERS WITH REFERENCE {tag}" { return none }
+  rows = said[1..said.size - 1]
+  if said[said.size - 1] != "{rows.size} FOUND" { return none }
+
   var numbers = List<Int>()
-  for line in lines[heading + 1..] {
-    match line.words().list() {
-      ["ORDER", number, "FOR", _] => numbers.push(try number.to_int())
-      [count, "FOUND"] if count.to_int() == numbers.size => return numbers
-      else => return none
-    }
+  for row in rows {
+    ["ORDER", number, "FOR", _] = row.words().list() else return none
+    numbers.push(try number.to_int())
   }
 
-  none
+  numbers
 }
 
 // Returns the numbers of all the orders that have this tag.
 pub fn Session.search(edit self, tag: Str) -> List<Int> {
+  // An order only counts as absent if the tag was the last thing typed, and the answer said so.
+  claim if succeeds and result.is_empty() {
+    last Screen.enter(_, typed) returned page
+      and typed == tag
+      and page.prompt == "OPTION"
+      and says_absent(page.lines, tag)
+  }
+
   _ = @step("2", "REFERENCE")
   page = @step(tag, "OPTION")
   read_search(page.lines, tag) else fail unexpected(page)

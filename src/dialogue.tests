@@ -30,6 +30,12 @@ test "a search returns the orders that it lists" {
   expect typed() == "2,K1,2,K2,,9,"
 }
 
+test "blank lines and the menu don't spoil a search" {
+  var session =
+    signed_on(["REFERENCE>", "\nORDERS WITH REFERENCE K1\n\n0 FOUND\n\n{menu}\nOPTION>"])
+  expect session.search("K1") == []
+}
+
 test "a search that fails in any way doesn't show that an order is absent" {
   results = each(
     "OPTION>",
@@ -43,6 +49,10 @@ test "a search that fails in any way doesn't show that an order is absent" {
     "ORDERS WITH REFERENCE K1\n0 FOUND\n*** READ ERROR\nOPTION>",
     "ORDERS WITH REFERENCE K1\n0 FOUND\nRETRY>",
     "ORDERS WITH REFERENCE K1\n0 FOUND\n",
+    "ORDERS WITH REFERENCE K1\n0 FOUND\nORDER 7 FOR C1\n1 FOUND\nOPTION>",
+    "ORDER 7 FOR C1\nORDERS WITH REFERENCE K1\n0 FOUND\nOPTION>",
+    "ORDERS WITH REFERENCE K1\n0 FOUND\n*#* READ ERROR\nOPTION>",
+    "ORDERS WITH REFERENCE K1\n-0 FOUND\nOPTION>",
   )
 
   var session = signed_on(["REFERENCE>", results])
