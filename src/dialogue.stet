@@ -38,6 +38,16 @@ fn expect_prompt(take page: Page, prompt: Str) -> Page {
   page
 }
 
+spec fn is_at(prompt: Str) -> Bool { last Screen.enter returned page and page.prompt == prompt }
+
+// The latest answer led to this prompt, and to a page that has this line and no refusal.
+spec fn has_just_shown(wanted: [u8], prompt: Str) -> Bool {
+  last Screen.enter returned page
+    and page.prompt == prompt
+    and page.lines.any(line => line.bytes == wanted)
+    and every line in page.lines { not line.starts_with("***") }
+}
+
 // Types the last field of a change, and confirms it only if the program has read it all as it was
 // meant. A reference that lost a character could never be found again.
 fn Session.confirm(edit self, answer: Str, summary: Str, next_prompt: Str) -> Page {
@@ -104,6 +114,12 @@ pub fn Session.search(edit self, tag: Str) -> List<Int> {
 
 // Enters an order with no lines, and returns its number, or none if there's no such customer.
 pub fn Session.create(edit self, customer: Code, tag: Str) -> Int? {
+  claim before Screen.enter(_, _) {
+    if is_at("CONFIRM") {
+      has_just_shown("NEW ORDER FOR {customer} REFERENCE {tag}", "CONFIRM")
+    }
+  }
+
   _ = @step("1", "CUSTOMER")
   asked = @enter(customer)
   if asked.prompt == "OPTION" and asked.lines.has("*** NO SUCH CUSTOMER") { return none }
@@ -178,6 +194,16 @@ pub fn Session.pack_size(edit self, product: Code) -> Units? {
 
 // Adds a line to the open order, and returns it as it was saved.
 pub fn Session.add_line(edit self, product: Code, pack_size: Units, packs: Units) -> Line {
+  claim before Screen.enter(_, _) {
+    if is_at("CONFIRM") { has_just_shown("ADD {packs} PACKS OF {product}", "CONFIRM") }
+  }
+
+  claim if succeeds {
+    has_just_shown("LINE SAVED", "ACTION")
+      and last Screen.enter returned page
+      and page.lines.any(row => read_line(row) == result)
+  }
+
   if @enter_product(product) != pack_size {
     fail Trouble { why: "product {product} changed while it was being keyed" }
   }
@@ -191,6 +217,18 @@ pub fn Session.add_line(edit self, product: Code, pack_size: Units, packs: Units
 // Releases the open order to the warehouse, or cancels it.
 pub fn Session.conclude(edit self, number: Int, status: Status) {
   require status is not :open
+  claim before Screen.enter(_, _) {
+    if is_at("CONFIRM") {
+      if status is :released {
+        has_just_shown("RELEASE ORDER {number}", "CONFIRM")
+      } else {
+        has_just_shown("CANCEL ORDER {number}", "CONFIRM")
+      }
+    }
+  }
+
+  claim if succeeds and status is :released { has_just_shown("ORDER {number} RELEASED", "ACTION") }
+  claim if succeeds and status is :canceled { has_just_shown("ORDER {number} CANCELED", "ACTION") }
 
   (key, verb) = if status is :released { ("R", "RELEASE") } else { ("C", "CANCEL") }
   page = @confirm(key, "{verb} ORDER {number}", "ACTION")

@@ -149,3 +149,53 @@ test "a line counts only once it's confirmed as saved" {
     expect session.add_line("BEANS", 12, 2).allocated == 0 and typed() == "A,BEANS,2,Y,"
   }
 }
+
+test "a line counts only if it's shown once, and can be read" {
+  line = "LINE BEANS 2 X 12 ALLOCATED 2\n"
+  shown = each("", line + line, line.replace("X", "#"))
+  var session = signed_on([
+    "PRODUCT>",
+    "BEANS COMES IN PACKS OF 12\nPACKS>",
+    "ADD 2 PACKS OF BEANS\nCONFIRM>",
+    "{shown}LINE SAVED\nACTION>",
+  ])
+
+  expect session.add_line("BEANS", 12, 2) fails Trouble { .. }
+}
+
+test "a new order counts only once it's confirmed as saved" {
+  ending = each("", "ORDER SAVED\n", "ORDER 7 NOT SAVED\n", "ORDER 7 SAVED\n*** DISK FULL\n")
+  var session = signed_on([
+    "CUSTOMER>",
+    "REFERENCE>",
+    "NEW ORDER FOR C1 REFERENCE K1\nCONFIRM>",
+    "{ending}OPTION>",
+  ])
+
+  expect session.create("C1", "K1") fails Trouble { .. }
+}
+
+test "an order is released or canceled" {
+  (status, key, verb, outcome) =
+    each((Status.released, "R", "RELEASE", "RELEASED"), (:canceled, "C", "CANCEL", "CANCELED"))
+  var session = signed_on(["{verb} ORDER 7\nCONFIRM>", "ORDER 7 {outcome}\nACTION>"])
+  session.conclude(7, status)
+  expect typed() == "{key},Y,"
+}
+
+test "a release or a cancellation counts only once it's confirmed" {
+  (status, verb, right, wrong) = each(
+    (Status.released, "RELEASE", "RELEASED", "CANCELED"),
+    (:canceled, "CANCEL", "CANCELED", "RELEASED"),
+  )
+
+  ending = each("", "ORDER 77 {right}\n", "ORDER 7 {wrong}\n", "ORDER 7 {right}\n*** DISK FULL\n")
+  var session = signed_on(["{verb} ORDER 7\nCONFIRM>", "{ending}ACTION>"])
+  expect session.conclude(7, status) fails Trouble { .. }
+}
+
+test "the wrong order or action isn't confirmed" {
+  var session = signed_on(["{each("RELEASE ORDER 77", "CANCEL ORDER 7")}\nCONFIRM>"])
+  expect session.conclude(7, :released) fails Trouble { .. }
+  expect typed() == "R,"
+}
