@@ -1,6 +1,9 @@
 // The stock program's dialogue, as SCREENS.md gives it. No other module knows its wording.
 //
 // Any screen that isn't exactly as expected is Trouble, and is never taken for an answer.
+//
+// Each pub function claims all that it may type, and at which prompts. It begins at a menu, with a
+// key that confirms nothing. src/main.stet claims that no other code types.
 import io
 import ./orders { Code, Units }
 import ./screen { Page, Program, Screen, Trouble }
@@ -8,6 +11,18 @@ import ./stock { Line, Sheet, Status }
 
 // `page` is what the program shows now. It's none if the last answer got no prompt.
 pub type Session { screen: Screen, page: Page? = none }
+
+spec fn is_first() -> Bool { Screen.enter never called }
+
+spec fn is_at(prompt: Str) -> Bool { last Screen.enter returned page and page.prompt == prompt }
+
+// The latest answer led to this prompt, and to a page that has this line and no refusal.
+spec fn has_just_shown(wanted: [u8], prompt: Str) -> Bool {
+  last Screen.enter returned page
+    and page.prompt == prompt
+    and page.lines.any(line => line.bytes == wanted)
+    and every line in page.lines { not line.starts_with("***") }
+}
 
 fn unexpected(page: Page) -> Trouble {
   said = page.lines.first_where(line => line.starts_with("***"))
@@ -38,16 +53,6 @@ fn expect_prompt(take page: Page, prompt: Str) -> Page {
   page
 }
 
-spec fn is_at(prompt: Str) -> Bool { last Screen.enter returned page and page.prompt == prompt }
-
-// The latest answer led to this prompt, and to a page that has this line and no refusal.
-spec fn has_just_shown(wanted: [u8], prompt: Str) -> Bool {
-  last Screen.enter returned page
-    and page.prompt == prompt
-    and page.lines.any(line => line.bytes == wanted)
-    and every line in page.lines { not line.starts_with("***") }
-}
-
 // Types the last field of a change, and confirms it only if the program has read it all as it was
 // meant. A reference that lost a character could never be found again.
 fn Session.confirm(edit self, answer: Str, summary: Str, next_prompt: Str) -> Page {
@@ -57,6 +62,13 @@ fn Session.confirm(edit self, answer: Str, summary: Str, next_prompt: Str) -> Pa
 }
 
 pub fn Session.sign_on(program: Program, lock: io.File, operator: Code) -> Session {
+  claim before Screen.enter(_, answer) {
+    is_first()
+      and answer == operator
+      and last Screen.first_page returned page
+      and page.prompt == "OPERATOR"
+  }
+
   var session = Session { screen: Screen.start(program, lock) }
   _ = expect_prompt(session.screen.first_page(), "OPERATOR")
   _ = session.step(operator, "OPTION")
@@ -65,6 +77,10 @@ pub fn Session.sign_on(program: Program, lock: io.File, operator: Code) -> Sessi
 
 // Anywhere but the menu, it isn't safe to type, so it just hangs up.
 pub fn Session.sign_off(take self) {
+  claim before Screen.enter_last(_, answer) {
+    answer == "9" and (old self).page is some(shown) and shown.prompt == "OPTION"
+  }
+
   var Session { screen, page } = take self
   if page is some(shown) and shown.prompt == "OPTION" { screen.enter_last("9") }
   screen.hang_up()
@@ -99,6 +115,10 @@ fn read_search(lines: [Text], tag: Str) -> List<Int>? {
 
 // Returns the numbers of all the orders that have this tag.
 pub fn Session.search(edit self, tag: Str) -> List<Int> {
+  claim before Screen.enter(_, answer) {
+    (is_first() and answer == "2") or (is_at("REFERENCE") and answer == tag)
+  }
+
   // An order only counts as absent if the tag was the last thing typed, and the answer said so.
   claim if succeeds and result.is_empty() {
     last Screen.enter(_, typed) returned page
@@ -114,10 +134,11 @@ pub fn Session.search(edit self, tag: Str) -> List<Int> {
 
 // Enters an order with no lines, and returns its number, or none if there's no such customer.
 pub fn Session.create(edit self, customer: Code, tag: Str) -> Int? {
-  claim before Screen.enter(_, _) {
-    if is_at("CONFIRM") {
-      has_just_shown("NEW ORDER FOR {customer} REFERENCE {tag}", "CONFIRM")
-    }
+  claim before Screen.enter(_, answer) {
+    (is_first() and answer == "1")
+      or (is_at("CUSTOMER") and answer == customer)
+      or (is_at("REFERENCE") and answer == tag)
+      or (has_just_shown("NEW ORDER FOR {customer} REFERENCE {tag}", "CONFIRM") and answer == "Y")
   }
 
   _ = @step("1", "CUSTOMER")
@@ -167,6 +188,14 @@ fn read_sheet(shown: [Text], number: Int) -> Sheet? {
 
 // Opens the order for amending. Nobody else can change it until `close`.
 pub fn Session.open(edit self, number: Int) -> Sheet {
+  claim before Screen.enter(_, answer) {
+    (is_first() and answer == "3") or (is_at("ORDER") and answer == "{number}")
+  }
+
+  claim if succeeds {
+    last Screen.enter returned page and read_sheet(page.lines, number) == result
+  }
+
   _ = @step("3", "ORDER")
   page = @step("{number}", "ACTION")
   read_sheet(page.lines, number) else fail unexpected(page)
@@ -187,6 +216,12 @@ fn Session.enter_product(edit self, product: Code) -> Units? {
 
 // Returns the product's pack size, or none if there's no such product. The order isn't changed.
 pub fn Session.pack_size(edit self, product: Code) -> Units? {
+  claim before Screen.enter(_, answer) {
+    (is_first() and answer == "A")
+      or (is_at("PRODUCT") and answer == product)
+      or (is_at("PACKS") and answer == "")
+  }
+
   size = try @enter_product(product)
   _ = @step("", "ACTION")
   size
@@ -194,8 +229,11 @@ pub fn Session.pack_size(edit self, product: Code) -> Units? {
 
 // Adds a line to the open order, and returns it as it was saved.
 pub fn Session.add_line(edit self, product: Code, pack_size: Units, packs: Units) -> Line {
-  claim before Screen.enter(_, _) {
-    if is_at("CONFIRM") { has_just_shown("ADD {packs} PACKS OF {product}", "CONFIRM") }
+  claim before Screen.enter(_, answer) {
+    (is_first() and answer == "A")
+      or (is_at("PRODUCT") and answer == product)
+      or (is_at("PACKS") and answer == "{packs}")
+      or (has_just_shown("ADD {packs} PACKS OF {product}", "CONFIRM") and answer == "Y")
   }
 
   claim if succeeds {
@@ -217,13 +255,13 @@ pub fn Session.add_line(edit self, product: Code, pack_size: Units, packs: Units
 // Releases the open order to the warehouse, or cancels it.
 pub fn Session.conclude(edit self, number: Int, status: Status) {
   require status is not :open
-  claim before Screen.enter(_, _) {
-    if is_at("CONFIRM") {
-      if status is :released {
-        has_just_shown("RELEASE ORDER {number}", "CONFIRM")
-      } else {
-        has_just_shown("CANCEL ORDER {number}", "CONFIRM")
-      }
+  claim before Screen.enter(_, answer) {
+    if status is :released {
+      (is_first() and answer == "R")
+        or (has_just_shown("RELEASE ORDER {number}", "CONFIRM") and answer == "Y")
+    } else {
+      (is_first() and answer == "C")
+        or (has_just_shown("CANCEL ORDER {number}", "CONFIRM") and answer == "Y")
     }
   }
 
@@ -235,4 +273,8 @@ pub fn Session.conclude(edit self, number: Int, status: Status) {
   if not page.lines.has("ORDER {number} {status.name.upper_ascii()}") { fail unexpected(page) }
 }
 
-pub fn Session.close(edit self) { _ = @step("X", "OPTION") }
+pub fn Session.close(edit self) {
+  claim before Screen.enter(_, answer) { is_first() and answer == "X" }
+
+  _ = @step("X", "OPTION")
+}

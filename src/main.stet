@@ -17,6 +17,29 @@ claim never uses dialogue.Session.create except [keying.find_or_enter]
 claim never uses dialogue.Session.add_line except [keying.complete]
 claim never uses dialogue.Session.conclude except [keying.complete]
 
+// Nothing is typed but by the functions whose claims say what they type.
+claim never uses screen.Screen.enter except [
+  dialogue.Session.sign_on,
+  dialogue.Session.search,
+  dialogue.Session.create,
+  dialogue.Session.open,
+  dialogue.Session.pack_size,
+  dialogue.Session.add_line,
+  dialogue.Session.conclude,
+  dialogue.Session.close,
+]
+
+claim never uses screen.Screen.enter_last except [dialogue.Session.sign_off]
+
+claim never uses screen.Screen.send except [
+  screen.Screen.first_page,
+  screen.Screen.enter,
+  screen.Screen.enter_last,
+]
+
+claim never uses Net except [screen.Screen.send, Net.read]
+claim never uses Exec.spawn except [screen.Screen.start]
+
 // Keys field orders into the stock program, once only.
 data Options {
   journal: cli.File,  // the folder that holds the journal

@@ -110,12 +110,24 @@ fn Screen.read_page(edit self, has_answered: Bool) -> Page {
   }
 }
 
+// What's sent without being asked for: Enter at MORE, and the terminal's replies to queries.
+spec fn is_automatic(keys: Str) -> Bool {
+  (keys == "\r" and last prompt_in returned some("MORE"))
+    or (last tui.HeadlessTerminal.push returned replies and keys == replies)
+}
+
 pub fn Screen.first_page(edit self) -> Page {
+  claim before Screen.send(_, keys) { is_automatic(keys) }
+
   tasks.limit_waits(@timeout, () => @read_page(has_answered: false))
 }
 
 // Types the answer and Enter, and returns all that follows, however many screens it fills.
 pub fn Screen.enter(edit self, answer: Str) -> Page {
+  claim before Screen.send(_, keys) {
+    if Screen.send never called { keys == "{answer}\r" } else { is_automatic(keys) }
+  }
+
   tasks.limit_waits(@timeout, () => {
     @send("{answer}\r")
     @read_page(has_answered: true)
@@ -124,6 +136,10 @@ pub fn Screen.enter(edit self, answer: Str) -> Page {
 
 // Types an answer that should end the program, and gives it time to.
 pub fn Screen.enter_last(edit self, answer: Str) {
+  claim before Screen.send(_, keys) {
+    if Screen.send never called { keys == "{answer}\r" } else { is_automatic(keys) }
+  }
+
   tasks.limit_waits(@timeout, () => {
     @send("{answer}\r") catch _ { return }
     loop {
