@@ -1,20 +1,16 @@
-import exec { FakeExec, FakeStreams, Script, ScriptStep, Scripts }
+import exec { FakeExec, FakeStreams, Scripts }
 import system { FakeDisk }
-import ./scripted { await_enter, lock, program, show }
+import ./scripted { after_sign_on, answers_in, lock, program }
 
 with Exec, Scripts = FakeExec.new(), Net = FakeStreams.new()
 with Fs, Disk, FileInfo, FileControl = FakeDisk.new()
 
-// Signs on to a program that answers each Enter from then on with the next of these pages.
 fn signed_on(pages: [Text]) -> Session {
-  var steps: List<ScriptStep> = [show("OPERATOR> "), await_enter(), show("\nOPTION> ")]
-  for page in pages { steps.append([await_enter(), show("\n{page} ")]) }
-  Exec.register("stock", Script { steps: steps + [:read_to_end] })
+  Exec.register("stock", after_sign_on(pages))
   Session.sign_on(program(), lock(), "ROBOT")
 }
 
-// Returns what has been typed since signing on, with a comma for each Enter.
-fn typed() -> Text { Exec.stdin_of(0).trim_prefix("ROBOT\r").replace("\r", ",") }
+fn typed() -> Text { answers_in(Exec.stdin_of(0)) }
 
 test "a search returns the orders that it lists" {
   var session = signed_on([

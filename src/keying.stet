@@ -50,6 +50,20 @@ fn key_item(edit session: Session, item: Item) -> Answer? {
     product == item.product and packs * pack_size <= item.units < (packs + 1) * pack_size
   }
 
+  // The answer says what happened. Once a line has gone in, it's that line or nothing.
+  claim if succeeds {
+    match result {
+      some(:keyed(line)) => last Session.add_line returned saved and saved == line
+      some(:under_one_pack) => Session.add_line never called
+        and last Session.pack_size(_, asked) returned some(size)
+        and asked == item.product
+        and item.units < size
+      some(:unknown_product) => Session.add_line never called
+        and last Session.pack_size(product: item.product) returned none
+      none => last Session.add_line returned saved and not saved.is_for(item)
+    }
+  }
+
   pack_size = session.pack_size(item.product) else return :unknown_product
   if item.units < pack_size { return :under_one_pack }
   line = session.add_line(item.product, pack_size, item.units / pack_size)
@@ -62,6 +76,28 @@ spec fn is_ours(order: Order, number: Int, operator: Code) -> Bool {
     and sheet.status is :open
     and sheet.customer == order.customer
     and sheet.reference == order.tag()
+}
+
+spec fn was_just_keyed(entry: Entry, answer: Answer) -> Bool {
+  last key_item(_, item) returned some(keyed) and keyed == answer and entry.next_item() == item
+}
+
+spec fn was_found_keyed(entry: Entry, answer: Answer) -> Bool {
+  answer is :keyed(line)
+    and last Session.open returned sheet
+    and sheet.lines == entry.lines() + [line]
+}
+
+spec fn was_just_concluded(entry: Entry) -> Bool {
+  last Session.conclude(_, _, status) returned _
+    and status == final_status(entry)
+    and entry.next_item() is none
+}
+
+spec fn was_found_concluded(entry: Entry) -> Bool {
+  last Session.open returned sheet
+    and sheet.status == final_status(entry)
+    and sheet.lines == entry.lines()
 }
 
 // Opens the order, and settles it. The comparison stays true meanwhile, since it's locked.
@@ -88,6 +124,19 @@ fn complete(
   claim before Session.add_line(_, product, pack_size, packs) {
     any item in (old entry).order.items {
       item.product == product and packs * pack_size <= item.units
+    }
+  }
+
+  // An order isn't released or canceled if a wrong line went in.
+  claim before Session.conclude(_, _, _) { key_item never returned none }
+
+  // The journal only says what the stock program has shown.
+  claim before Journal.record(_, journaled, step) {
+    match step {
+      :answer(answer) => was_just_keyed(journaled, answer) or was_found_keyed(journaled, answer)
+      :finish => was_just_concluded(journaled) or was_found_concluded(journaled)
+      :leave(_) => true
+      :begin | :open(_) => false
     }
   }
 

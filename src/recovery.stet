@@ -28,6 +28,9 @@ pub type Comparison =
 
 // An order in which nothing could be keyed is canceled, so as not to send out an empty one.
 pub fn final_status(entry: Entry) -> Status {
+  claim result
+    == if entry.answers.any(answer => answer is :keyed(_)) { :released } else { :canceled }
+
   if entry.lines().is_empty() { :canceled } else { :released }
 }
 

@@ -1,5 +1,5 @@
 // Plays a stock program from a script, to show the driver screens that the stand-in never would.
-import exec { ScriptStep }
+import exec { Script, ScriptStep }
 import io
 import ./screen { Program }
 
@@ -12,3 +12,13 @@ pub fn lock() -> io.File { io.open_to_write("lock") }
 pub fn show(text: Str) -> ScriptStep { :stdout(text.replace("\n", "\r\n")) }
 
 pub fn await_enter() -> ScriptStep { :read_until("\r") }
+
+// Lets the driver sign on, and answers each Enter from then on with the next of these pages.
+pub fn after_sign_on(pages: [Text]) -> Script {
+  var steps: List<ScriptStep> = [show("OPERATOR> "), await_enter(), show("\nOPTION> ")]
+  for page in pages { steps.append([await_enter(), show("\n{page} ")]) }
+  Script { steps: steps + [:read_to_end] }
+}
+
+// Returns what was typed after signing on, with a comma for each Enter.
+pub fn answers_in(input: Str) -> Text { input.trim_prefix("ROBOT\r").replace("\r", ",") }
