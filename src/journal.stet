@@ -174,6 +174,8 @@ pub fn Journal.record(edit self, edit entry: Entry, step: Step) {
   claim before io.Appender.add(_, _) { (old self).disk is none or has_flushed() }
   claim (@disk is none) == ((old self).disk is none)
   claim entry.order == (old entry).order
+  claim if succeeds and step is :begin { entry.stage is :begun }
+  claim if succeeds and step is :open(_) { entry.stage is :opened }
   claim if succeeds and step is :answer(answer) { entry.answers == (old entry).answers + [answer] }
 
   entry.apply(step) catch _ { panic("steps are taken in turn") }

@@ -22,6 +22,12 @@ fn find_or_enter(edit session: Session, edit journal: Journal, edit entry: Entry
       and Journal.record(step: :begin) returned _
   }
 
+  // Nothing counts as supplied or shorted here.
+  claim before Journal.record(_, _, step) { step is :begin | :open(_) | :leave(_) }
+
+  // Before any line is added, the journal says that the order went in.
+  claim if succeeds and result is not none { entry.stage is not :waiting | :begun }
+
   tag = entry.order.tag()
   number = match plan(entry, session.search(tag)) {
     :resume(found) => found
@@ -162,6 +168,8 @@ fn complete(
 }
 
 fn key_order(edit session: Session, edit journal: Journal, edit entry: Entry, operator: Code) {
+  claim if succeeds { entry.is_settled() }
+
   number = find_or_enter(edit session, edit journal, edit entry) else return
   complete(edit session, edit journal, edit entry, number, operator)
   session.close()
@@ -180,6 +188,18 @@ pub fn key_all(
   lock: io.File,
   operator: Code,
 ) {
+  // An order that's finished, or left for a clerk, is never touched again.
+  claim before key_order(_, _, entry, _) { not entry.is_settled() }
+
+  // The name that marks an order as the driver's own is the one that it signs on with.
+  claim before Session.sign_on(_, _, name) { name == operator }
+  claim before complete(_, _, _, _, name) { name == operator }
+
+  // An order only stays pending if there was trouble, which is logged.
+  claim if succeeds and warn never called {
+    every _, entry in entries { entry.is_settled() }
+  }
+
   var signed_on: Session? = none
   for _, edit entry in entries {
     if entry.is_settled() { continue }

@@ -17,6 +17,14 @@ claim never uses dialogue.Session.create except [keying.find_or_enter]
 claim never uses dialogue.Session.add_line except [keying.complete]
 claim never uses dialogue.Session.conclude except [keying.complete]
 
+// An entry only moves on by a journaled step. Only those functions take one, and only as `key_all`
+// allows.
+claim never uses progress.Entry.apply except [journal.Journal.record, journal.replay]
+claim never uses journal.Journal.record except [keying.find_or_enter, keying.complete]
+claim never uses keying.find_or_enter except [keying.key_order]
+claim never uses keying.complete except [keying.key_order]
+claim never uses keying.key_order except [keying.key_all]
+
 // Nothing is typed but by the functions whose claims say what they type.
 claim never uses screen.Screen.enter except [
   dialogue.Session.sign_on,

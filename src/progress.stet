@@ -34,6 +34,7 @@ pub type Entry {
 }
   claim @answers.size <= @order.items.size
   claim every at in 0..@answers.size { @answers[at].is_for(@order.items[at]) }
+  claim if @stage is :waiting | :begun { @number is none and @answers.is_empty() }
   claim if @stage is :finished { @answers.size == @order.items.size }
 
 pub data Tally { supplied: Int = 0, shorted: Int = 0, unresolved: Int = 0 }
@@ -59,6 +60,11 @@ pub fn Entry.apply(edit self, step: Step) {
   claim @order == old @order
   claim if fails { self == old self }
   claim if (old self).is_settled() { fails }
+  claim if succeeds { (@stage is :finished) == (step is :finish) }
+  claim if succeeds { (@stage is :left(_)) == (step is :leave(_)) }
+
+  // Once an order has been seen to go in, it can't go back to a stage in which it may be entered.
+  claim if (old self).stage is not :waiting | :begun { @stage is not :waiting | :begun }
   claim if succeeds and step is :answer(answer) {
     @answers == old @answers + [answer]
   } else {

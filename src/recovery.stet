@@ -9,7 +9,9 @@ pub fn plan(entry: Entry, found: [Int]) -> Plan {
   // An order is entered exactly when it's absent and has never been seen to go in.
   claim (result is :enter) == (found.is_empty() and entry.stage is not :opened)
   claim if result is :resume(number) {
-    found == [number] and (entry.stage is :begun or entry.number == number)
+    found == [number]
+      and entry.stage is not :waiting
+      and (entry.stage is :begun or entry.number == number)
   }
 
   match found {
