@@ -150,8 +150,18 @@ fn Journal.write(edit self, record: Record) {
 
 // Adds the orders that are new, all or none. Handing in the same order again changes nothing.
 pub fn Journal.accept(edit self, edit entries: Entries, batch: [Order]) {
+  claim if succeeds {
+    every order in batch { entries.has(order.tag()) }
+  }
+
+  // An order that's already there keeps its progress.
+  claim every tag, entry in old entries { entries.get(tag) == entry }
+
   var added = Map<Text, Order>()
-  for order in batch {
+  for at, order in batch {
+    invariant every tag, _ in added { not entries.has(tag) }
+    invariant every seen in batch[..at] { entries.has(seen.tag()) or added.has(seen.tag()) }
+
     tag = order.tag()
     known = if entries.get(tag) is some(entry) {
       entry.order
@@ -164,7 +174,12 @@ pub fn Journal.accept(edit self, edit entries: Entries, batch: [Order]) {
 
   if added.is_empty() { return }
   @write(:orders(added.values()))
-  for tag, order in added { entries[tag] = Entry(order) }
+  for tag, order in added {
+    invariant every kept, entry in old entries { entries.get(kept) == entry }
+    invariant every new, _ in added { _rest.has(new) or entries.has(new) }
+
+    entries[tag] = Entry(order)
+  }
 }
 
 // Takes the step, and returns once it would survive a power cut. After a failure the entry may be

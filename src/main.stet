@@ -5,7 +5,7 @@ import exec
 import io
 import system
 import ./dialogue
-import ./journal
+import ./journal { Entries }
 import ./keying
 import ./orders { Code, Order }
 import ./progress { Entry }
@@ -102,14 +102,40 @@ fn take_lock(folder: Path) -> io.File {
   lock
 }
 
+fn tags_to_list(entries: Entries, batch: [Order]) -> Set<Text> {
+  claim every order in batch { result.has(order.tag()) }
+  claim every tag, entry in entries {
+    result.has(tag) == (not entry.is_settled() or batch.any(order => order.tag() == tag))
+  }
+
+  var tags = Set.of(batch.map(order => order.tag()))
+  for tag, entry in entries {
+    if not entry.is_settled() { _ = tags.add(tag) }
+  }
+
+  tags
+}
+
 // Returns the entries of the batch, and of any other order that was unfinished.
 fn key(folder: Path, batch: [Order], program: Program, operator: Code) -> List<Entry> {
+  // The batch is journaled, and what to list is chosen, before anything is keyed.
+  claim before tags_to_list(_, asked) {
+    asked == batch
+      and journal.Journal.accept(batch: batch) returned _
+      and keying.key_all never called
+  }
+
+  claim if succeeds {
+    last tags_to_list returned tags and any keying.key_all(_, keyed, _, _, _) returned _ {
+      result == keyed.filter_map((tag, entry) => if tags.has(tag) { entry } else { none })
+    }
+  }
+
   lock = take_lock(folder)
   var (writer, entries) = journal.open(folder)
   writer.accept(edit entries, batch)
 
-  var listed = Set.of(batch.map(order => order.tag()))
-  listed.extend(entries.filter_map((tag, entry) => if entry.is_settled() { none } else { tag }))
+  listed = tags_to_list(entries, batch)
   keying.key_all(edit writer, edit entries, program, lock, operator)
   entries.filter_map((tag, entry) => if listed.has(tag) { entry } else { none })
 }

@@ -236,6 +236,31 @@ test "an order that a clerk has open waits, and doesn't hold up the others" with
   })
 }
 
+// The id at the start of each of the listing's rows for an order.
+fn ids_in(listing: Str) -> List<Text> {
+  listing.lines()
+    .filter_map(line => if line.starts_with("F") { copy line.cut(' ').0 } else { none })
+}
+
+test "a run lists its file's orders and the pending ones, and report lists them all"
+    with scenarios {
+  with_depot(header + "F1,C100,RICE,1\nF2,C999,RICE,1\nF3,C100,RICE,1\n", () => {
+    expect run_command(key_command).exit_code == 1
+    write_file("orders.csv", header + "F4,C100,RICE,1\n")
+    cut_after(1)
+
+    // F2 is still waiting for a clerk, but that isn't this file's business.
+    write_file("orders.csv", header + "F5,C100,RICE,1\nF3,C100,RICE,1\n")
+    result = run_command(key_command)
+    expect result.exit_code == 0 and ids_in(result.stdout) == ["F3", "F4", "F5"]
+    expect result.stdout.ends_with("RICE           3         3        0           0\n")
+    expect ids_in(run_command(key_command).stdout) == ["F3", "F5"]
+
+    everything = run_command("report --journal j")
+    expect everything.exit_code == 1 and ids_in(everything.stdout) == ["F1", "F2", "F3", "F4", "F5"]
+  })
+}
+
 test "whatever fails, and whenever, running it again keys the order once" with scenarios {
   with_depot(one_order, () => {
     _ = simulate(() => run_command(key_command))
