@@ -15,6 +15,7 @@ fn rows_of(entry: Entry) -> List<Row> {
     row.product == entry.order.items[at].product and row.ordered == entry.order.items[at].units
   }
 
+  claim every at, row in result { row.tally == entry.tally(at) }
   claim every row in result { adds_up(row) }
 
   var rows = List<Row>()
@@ -25,20 +26,123 @@ fn rows_of(entry: Entry) -> List<Row> {
   rows
 }
 
+// A row's shorted units are what's left of those ordered, so claims needn't name that column.
+spec type Column = ordered | supplied | unresolved
+
+spec fn amount(column: Column, ordered: Int, tally: Tally) -> Int {
+  match column {
+    :ordered => ordered
+    :supplied => tally.supplied
+    :unresolved => tally.unresolved
+  }
+}
+
+// The product's units in this column, over the order's first few items.
+spec fn share_of(entry: Entry, count: Int, product: Str, column: Column) -> Int {
+  range_list(0, count).sum(at => {
+    if entry.order.items.get(at) is some(item) and item.product == product {
+      amount(column, item.units, entry.tally(at))
+    } else {
+      0
+    }
+  })
+}
+
+spec fn sum_over(entries: [Entry], product: Str, column: Column) -> Int {
+  entries.sum(entry => share_of(entry, entry.order.items.size, product, column))
+}
+
+type Totals = Map<Text, Row>
+
+spec fn total_in(totals: Totals, product: Str, column: Column) -> Int {
+  if totals.get(product) is some(total) { amount(column, total.ordered, total.tally) } else { 0 }
+}
+
+spec fn is_sound(totals: Totals) -> Bool {
+  every product, total in totals { total.product == product and adds_up(total) }
+}
+
+fn add_row(edit totals: Totals, row: Row) {
+  proved require is_sound(totals) and adds_up(row)
+  claim is_sound(totals)
+  claim every product: Text {
+    totals.has(product) == ((old totals).has(product) or product == row.product)
+  }
+
+  claim every product: Text {
+    every column: Column {
+      total_in(totals, product, column)
+        == total_in(old totals, product, column)
+          + if product == row.product { amount(column, row.ordered, row.tally) } else { 0 }
+    }
+  }
+
+  edit total =
+    totals.get_or_insert(row.product, Row { product: row.product, ordered: 0, tally: Tally {} })
+  total.ordered += row.ordered
+  total.tally.supplied += row.tally.supplied
+  total.tally.shorted += row.tally.shorted
+  total.tally.unresolved += row.tally.unresolved
+}
+
+fn add_entry(edit totals: Totals, entry: Entry) {
+  proved require is_sound(totals)
+  claim is_sound(totals)
+  claim every product, _ in old totals { totals.has(product) }
+  claim every item in entry.order.items { totals.has(item.product) }
+  claim every product: Text {
+    every column: Column {
+      total_in(totals, product, column)
+        == total_in(old totals, product, column)
+          + share_of(entry, entry.order.items.size, product, column)
+    }
+  }
+
+  for at, row in rows_of(entry) {
+    invariant is_sound(totals)
+    invariant every product, _ in old totals { totals.has(product) }
+    invariant every item in entry.order.items[..at] { totals.has(item.product) }
+    invariant every product: Text {
+      every column: Column {
+        total_in(totals, product, column)
+          == total_in(old totals, product, column) + share_of(entry, at, product, column)
+      }
+    }
+
+    add_row(edit totals, row)
+  }
+}
+
 // Returns a row for each product, in the order of their codes.
 fn totals_of(entries: [Entry]) -> List<Row> {
   claim every total in result { adds_up(total) }
 
-  var totals = Map<Text, Row>()
-  for entry in entries {
-    for row in rows_of(entry) {
-      edit total =
-        totals.get_or_insert(row.product, Row { product: row.product, ordered: 0, tally: Tally {} })
-      total.ordered += row.ordered
-      total.tally.supplied += row.tally.supplied
-      total.tally.shorted += row.tally.shorted
-      total.tally.unresolved += row.tally.unresolved
+  // Each total is the sum over all the orders.
+  claim every total in result {
+    every column: Column {
+      amount(column, total.ordered, total.tally) == sum_over(entries, total.product, column)
     }
+  }
+
+  // Every product that was ordered has one total.
+  claim every entry in entries {
+    every item in entry.order.items { result.count(total => total.product == item.product) == 1 }
+  }
+
+  var totals = Map<Text, Row>()
+  for at, entry in entries {
+    invariant is_sound(totals)
+    invariant every done in entries[..at] {
+      every item in done.order.items { totals.has(item.product) }
+    }
+
+    invariant every product: Text {
+      every column: Column {
+        total_in(totals, product, column) == sum_over(entries[..at], product, column)
+      }
+    }
+
+    add_entry(edit totals, entry)
   }
 
   totals.values().sorted_by(total => total.product[..])
@@ -105,6 +209,9 @@ pub fn standing(entries: [Entry]) -> Standing {
       every at in 0..entry.order.items.size { entry.tally(at).unresolved == 0 }
     }
   }
+
+  // It asks to be run again exactly when an order is pending.
+  claim (result is :unfinished) == entries.any(entry => entry.stage is :waiting | :begun | :opened)
 
   if entries.any(entry => not entry.is_settled()) { return :unfinished }
   needs_clerk = entries.any(entry => entry.stage is :left(_) or entry.answers.has(:unknown_product))
