@@ -4,6 +4,7 @@ import tasks
 import server/scenarios {
   CommandResult, power_loss, read_file, remove_file, run_command, start_command, wait, write_file,
 }
+import ./model { Model }
 import ./stockroom/depot { Depot, Product }
 import ./stockroom/main as stockroom
 
@@ -312,11 +313,7 @@ data Shelf { pack_size: Small, packs: Small }
 type Rows = List<Wanted> where it.size <= 6
 type Cuts = List<Small> where it.size <= 3
 
-test "after any cuts, the depot and the report agree with a plain model" (
-  rows: Rows,
-  shelves: [Shelf; 2],
-  cuts: Cuts,
-) with scenarios {
+fn with_small_world(rows: [Wanted], shelves: [Shelf], scene: fn()) {
   file = header + rows.map(row => "{row.order},C100,{row.goods},{row.units}\n").join("")
   with_depot(file, () => {
     change_records(
@@ -328,6 +325,16 @@ test "after any cuts, the depot and the report agree with a plain model" (
       }
     )
 
+    scene()
+  })
+}
+
+test "after any cuts, the depot and the report agree with a plain model" (
+  rows: Rows,
+  shelves: [Shelf; 2],
+  cuts: Cuts,
+) with scenarios {
+  with_small_world(rows, shelves, () => {
     for saves in cuts {
       _ = run_command("{key_command} --cut {saves}")
       power_loss()
@@ -371,4 +378,110 @@ test "after any cuts, the depot and the report agree with a plain model" (
       }
     }
   })
+}
+
+// What may happen between two runs. A clerk amends the oldest order, the second or the third.
+type Amendment = look | add_a | add_b | delete_a | release | cancel | untag | retag
+type Position = Int where 0 <= it <= 2
+type Event = amend(Position, Amendment) | copy_tag(OrderId) | toggle_index
+type Events = List<Event> where 1 <= it.size <= 2
+type Saves = Int where 1 <= it <= 5
+data Round { cut: Saves, then: Events }
+
+table keys_for(amendment: Amendment) -> Text {
+  :look     => "X"
+  :add_a    => "A A 1 Y X"
+  :add_b    => "A B 2 Y X"
+  :delete_a => "D A Y X"
+  :release  => "R Y X"
+  :cancel   => "C Y X"
+  :untag    => "T PHONED X"
+  :retag    => "T {orders.tag_for("F1")} X"
+}
+
+fn bring_about(event: Event) {
+  match event {
+    :amend(position, amendment) => {
+      numbers = records().orders.keys()
+      if numbers.is_empty() { return }
+      by_hand("ann 3 {numbers[position % numbers.size]} {keys_for(amendment)} 9")
+    }
+    :copy_tag(id) => by_hand("ann 1 C100 {orders.tag_for(id.name.upper_ascii())} Y 9")
+    :toggle_index =>
+      change_records((edit depot) => depot.is_index_damaged = not depot.is_index_damaged)
+  }
+}
+
+// The listing's rows, with just the columns that the model has.
+fn units_in(listing: Str) -> List<Text> {
+  listing.lines().filter_map(line => {
+    words = line.words().list()
+    if line.starts_with("F") { return "{words[0]} {words[4..9].join(" ")}" }
+    if words.size == 5 and words[0] != "PRODUCT" { words.join(" ") } else { none }
+  })
+}
+
+fn run_beside(edit model: Model, cut: Int?) {
+  before = records()
+  result = run_command(if cut is some(saves) { "{key_command} --cut {saves}" } else { key_command })
+  power_loss()
+  after = records()
+
+  // Whatever the model says, a clerk's order is untouched, and no order or line goes in twice.
+  for number, order in after.orders {
+    if before.orders.get(number) is some(earlier) {
+      expect earlier.changed_by == "ROBOT" or order == earlier
+    } else {
+      expect after.orders.count((_, other) => other.reference == order.reference) == 1
+    }
+
+    products = Set.of(order.lines.map(line => line.product))
+    expect order.changed_by != "ROBOT" or products.size == order.lines.size
+  }
+
+  var expected = copy before
+  model.run(edit expected, cut)
+  expect after == expected
+  expect units_in(result.stdout) == model.listing(expected)
+  expect result.exit_code == model.exit_code(expected)
+}
+
+fn check_against_model(rows: [Wanted], shelves: [Shelf], rounds: [Round]) {
+  var model = Model()
+  for row in rows {
+    model.add_row(row.order.name.upper_ascii(), row.goods.name.upper_ascii(), row.units)
+  }
+
+  with_small_world(rows, shelves, () => {
+    for round in rounds {
+      run_beside(edit model, round.cut)
+      for event in round.then { bring_about(event) }
+    }
+
+    change_records((edit depot) => depot.is_index_damaged = false)
+    run_beside(edit model, none)
+    expect model.exit_code(records()) != 3
+  })
+}
+
+// The sizes are fixed, since a clerk would seldom meet a pending order in short lists.
+test "with a clerk at work between the cuts, every run agrees with a plain model" (
+  rows: [Wanted; 5],
+  shelves: [Shelf; 2],
+  rounds: [Round; 3],
+) with scenarios {
+  check_against_model(rows, shelves, rounds)
+}
+
+// Drawn inputs may miss some of these.
+test "so does each amendment, after each of an order's changes" with scenarios {
+  rows = [
+    Wanted { order: :f1, goods: :a, units: 5 },
+    Wanted { order: :f1, goods: :b, units: 2 },
+    Wanted { order: :f2, goods: :a, units: 4 },
+  ]
+
+  shelves = [Shelf { pack_size: 2, packs: 3 }, Shelf { pack_size: 1, packs: 9 }]
+  round = Round { cut: each(1..=5), then: [:amend(each(0, 1), each(Amendment.all))] }
+  check_against_model(rows, shelves, [round, Round { cut: 1, then: [:amend(0, :look)] }])
 }

@@ -1,0 +1,103 @@
+// A plain model of the driver. It works on the stand-in's records, with no screens and no journal,
+// and shares only the tags with the real one.
+import ./orders { tag_for }
+import ./stockroom/depot { Depot, Line, Order }
+
+// An order is `gone_in` once the driver has learned its number, and `done` keeps its lines as they
+// were then.
+type Fate = unconfirmed | gone_in | done(List<Line>) | left
+
+type Job { id: Text, units: Map<Text, Int> = Map(), fate: Fate = :unconfirmed }
+
+pub type Model { jobs: Map<Text, Job> }
+
+data Cut {}
+
+pub fn Model.new() -> Model { Model { jobs: Map() } }
+
+pub fn Model.add_row(edit self, id: Str, product: Str, units: Int) {
+  @jobs.get_or_insert(id, Job { id }).units.get_or_insert(product, 0) += units
+}
+
+fn Job.key(edit self, edit depot: Depot, saved: fn() fails Cut) {
+  tag = tag_for(@id)
+  if @fate is :unconfirmed and not depot.orders.any((_, order) => order.reference == tag) {
+    _ = depot.add_order(Order { customer: "C100", reference: tag, changed_by: "ROBOT" })
+    saved()
+  }
+
+  tagged = depot.orders.keys().filter(number => depot.order(number).reference == tag)
+  if tagged.size != 1 or depot.order(tagged[0]).changed_by != "ROBOT" {
+    @fate = :left
+    return
+  }
+
+  number = tagged[0]
+  @fate = :gone_in
+  for code, units in @units {
+    product = depot.products.get(code) else continue
+    if units < product.pack_size or depot.order(number).lines.any(line => line.product == code) {
+      continue
+    }
+
+    _ = depot.add_line(number, code, units / product.pack_size)
+    saved()
+  }
+
+  lines = copy depot.order(number).lines
+  if depot.order(number).status is :open {
+    depot.set_status(number, if lines.is_empty() { :canceled } else { :released })
+    saved()
+  }
+
+  @fate = :done(lines)
+}
+
+// One run, in which each start of the stock program dies after `cut` saves.
+pub fn Model.run(edit self, edit depot: Depot, cut: Int?) {
+  if depot.is_index_damaged { return }
+  var saves = 0
+  for _, edit job in @jobs {
+    if job.fate is :done(_) | :left { continue }
+    job.key(edit depot, () => {
+      saves += 1
+      if saves == cut { fail Cut {} }
+    }) catch Cut(_) {
+      saves = 0
+    }
+  }
+}
+
+// The units that are ordered, supplied, shorted and unresolved.
+fn Job.columns(self, depot: Depot, code: Str) -> [Int; 4] {
+  units = @units.get(code) else 0
+  :done(lines) = @fate else return [units, 0, 0, units]
+  if not depot.products.has(code) { return [units, 0, 0, units] }
+  given = lines.filter(line => line.product == code).sum(line => line.allocated * line.pack_size)
+  [units, given, units - given, 0]
+}
+
+fn row(name: Str, columns: [Int]) -> Text { "{name} {columns.map(units => "{units}").join(" ")}" }
+
+// A row such as "F1 A 9 6 3 0" for each item, and then one such as "A 9 6 3 0" for each product.
+pub fn Model.listing(self, depot: Depot) -> List<Text> {
+  jobs = @jobs.values()
+  var rows = List<Text>()
+  for job in jobs {
+    for code, _ in job.units { rows.push(row("{job.id} {code}", job.columns(depot, code))) }
+  }
+
+  for code in Set.of(jobs.flat_map(job => job.units.keys())).keys().sorted() {
+    rows.push(row(code, List.filled_by(4, at => jobs.sum(job => job.columns(depot, code)[at]))))
+  }
+
+  rows
+}
+
+pub fn Model.exit_code(self, depot: Depot) -> Int {
+  if @jobs.any((_, job) => job.fate is :unconfirmed | :gone_in) { return 3 }
+  needs_clerk = @jobs.any(
+    (_, job) => job.fate is :left or job.units.any((code, _) => not depot.products.has(code))
+  )
+  if needs_clerk { 1 } else { 0 }
+}
