@@ -167,6 +167,17 @@ fn read_line(text: Str) -> Line? {
 
 // Returns none unless the whole order is there, and it's the one with this number.
 fn read_sheet(shown: [Text], number: Int) -> Sheet? {
+  // Its last editor is the one on the screen, and it has every line down to a count that agrees.
+  claim if result is some(sheet) {
+    any top in 0..shown.size - 4 - sheet.lines.size {
+      shown[top].starts_with("ORDER {number} IS ")
+        and shown[top + 3].strip_prefix("CHANGED BY") is some(name)
+        and name.trim() == sheet.changed_by
+        and shown[top + 4 + sheet.lines.size] == "{sheet.lines.size} LINES"
+        and every at, line in sheet.lines { read_line(shown[top + 4 + at]) == line }
+    }
+  }
+
   heading = "ORDER {number} IS "
   top = try shown.find_where(line => line.starts_with(heading))
   [status, customer, reference, changed_by, ..] = shown[top..] else return none

@@ -118,6 +118,13 @@ test "an order that's garbled, cut short or the wrong one isn't read" {
   expect session.open(7) fails Trouble { .. }
 }
 
+test "an order that has lost any one of its rows isn't read" {
+  var rows = sheet.lines().map(row => copy row)
+  _ = rows.remove(each(0..rows.size - 1))
+  var session = signed_on(["ORDER>", rows.join("\n")])
+  expect session.open(7) fails Trouble { .. }
+}
+
 test "a line isn't confirmed if its product, pack size or quantity was misread" {
   (product, summary) = each(
     ("BEAN COMES IN PACKS OF 12", "ADD 2 PACKS OF BEANS"),

@@ -71,6 +71,20 @@ test "an order in which nothing can be keyed is canceled" with scenarios {
   })
 }
 
+test "the widest fields, and codes that look like keys, are keyed as they are" with scenarios {
+  code = each("ABCDEFGHIJ-_./012345", "Y", "X", "9", "MORE")
+  with_depot(header + "{code},{code},{code},999999\n", () => {
+    change_records((edit depot) => {
+      depot.customers = [code]
+      depot.products[code] = Product { pack_size: 1, packs_in_stock: 999_999 }
+    })
+
+    cut_after(2)
+    expect run_command(key_command).exit_code == 0
+    expect keyed() == ["{code} released {code}:999999/999999"]
+  })
+}
+
 test "a file with a mistake in it is refused before anything is keyed" with scenarios {
   with_depot(header + "F1,C100,RICE,1\n", () => {
     expect run_command(key_command).exit_code == 0

@@ -26,6 +26,12 @@ test "a page reads the same wherever its output is split" {
   expect screen.enter("2") == Page { lines: ["ONE", "TWO"], prompt: "OPTION" }
 }
 
+test "a line of data that ends like a prompt isn't taken for one" {
+  row = each("REFERENCE  ACTION>", ">", "12>")
+  var screen = start([show(row), :sleep(1s), show("\nOPTION> "), :read_to_end])
+  expect screen.first_page() == Page { lines: [row], prompt: "OPTION" }
+}
+
 test "a list that's longer than the screen is read through each MORE" {
   part = "ROW\n".repeat(30)
   var screen = start([
