@@ -93,6 +93,8 @@ fn read_orders(file: cli.File) -> List<Order> {
 }
 
 fn take_lock(folder: Path) -> io.File {
+  claim if succeeds { io.File.lock returned _ }
+
   io.make_folders(folder)
   lock = io.open_to_write("{folder}/lock")
   lock.lock(lock_wait) catch io.Error { reason: :busy, .. } {
@@ -118,6 +120,8 @@ fn tags_to_list(entries: Entries, batch: [Order]) -> Set<Text> {
 
 // Returns the entries of the batch, and of any other order that was unfinished.
 fn key(folder: Path, batch: [Order], program: Program, operator: Code) -> List<Entry> {
+  claim before journal.open(opened) { opened == folder and take_lock(folder) returned _ }
+
   // The batch is journaled, and what to list is chosen, before anything is keyed.
   claim before tags_to_list(_, asked) {
     asked == batch

@@ -2,7 +2,8 @@
 import json
 import tasks
 import server/scenarios {
-  CommandResult, power_loss, read_file, remove_file, run_command, start_command, wait, write_file,
+  CommandResult, becomes_true, power_loss, read_file, remove_file, run_command, start_command, wait,
+  write_file,
 }
 import ./model { Model }
 import ./stockroom/depot { Depot, Product }
@@ -301,6 +302,47 @@ test "several runs at once key each order once" with scenarios {
       expect result.exit_code == 0
         or result
           == CommandResult { exit_code: 2, stderr: "keyonce: another run is using the journal\n" }
+    }
+  })
+}
+
+test "a run waits 5 s for another, and then stops without keying anything" with scenarios {
+  with_depot(one_order, () => {
+    Exec.register_once("stockroom", exec.Script { steps: [:sleep(1h)] })
+    stuck = start_command(key_command)
+    wait(1s)
+
+    expect run_command(key_command)
+      == CommandResult { exit_code: 2, stderr: "keyonce: another run is using the journal\n" }
+    expect keyed() == []
+
+    patient = start_command(key_command)
+    wait(4s)
+    stuck.signal(:kill)
+    expect patient.wait_for_exit(1m) == 0
+    expect keyed() == one_order_keyed
+  })
+}
+
+test "a clerk's edit that races with a restart is never written over" with scenarios {
+  with_depot(one_order, () => {
+    cut_after(2)
+    is_clerk_late = each(false, true)
+    results = simulate(only: [], () => tasks.map_index(2, at => {
+      if at == 0 { return run_command(key_command) }
+      if is_clerk_late { expect becomes_true(10m, () => keyed()[0].contains("RICE")) }
+      run_command("d", input: "ann\r3\r1001\rA\rOIL\r1\rY\rX\r9\r", program: "stockroom")
+    }))
+
+    (driver, clerk) = (results[0], results[1])
+    if clerk.stdout.contains("*** ORDER IN USE") {
+      expect driver.exit_code == 0 and keyed() == one_order_keyed
+    } else if clerk.stdout.contains("ORDER 1001 IS RELEASED") {
+      expect driver.exit_code == 0 and keyed() == ["C100 released BEANS:2/2 RICE:5/5 OIL:1/1"]
+    } else {
+      expect driver.exit_code == if driver.stderr.contains("*** ORDER IN USE") { 3 } else { 1 }
+      expect_left_alone(1, "clerk: someone else has edited the order")
+      expect keyed() == ["C100 open BEANS:2/2 OIL:1/1"]
     }
   })
 }
