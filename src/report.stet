@@ -99,9 +99,6 @@ fn add_entry(edit totals: Totals, entry: Entry) {
   }
 
   for at, row in rows_of(entry) {
-    invariant is_sound(totals)
-    invariant every product, _ in old totals { totals.has(product) }
-    invariant every item in entry.order.items[..at] { totals.has(item.product) }
     invariant every product: Text {
       every column: Column {
         total_in(totals, product, column)
