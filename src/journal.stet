@@ -186,6 +186,7 @@ pub fn Journal.accept(edit self, edit entries: Entries, batch: [Order]) {
 // ahead of the file, so the run has to end.
 pub fn Journal.record(edit self, edit entry: Entry, step: Step) {
   claim if succeeds { has_written_and_synced() }
+  claim before Journal.write(_, record) { record == :step((old entry).order.id, step) }
   claim before io.Appender.add(_, _) { (old self).disk is none or has_flushed() }
   claim (@disk is none) == ((old self).disk is none)
   claim entry.order == (old entry).order

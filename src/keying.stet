@@ -169,6 +169,7 @@ fn complete(
 
 fn key_order(edit session: Session, edit journal: Journal, edit entry: Entry, operator: Code) {
   claim if succeeds { entry.is_settled() }
+  claim entry.order == (old entry).order
 
   number = find_or_enter(edit session, edit journal, edit entry) else return
   complete(edit session, edit journal, edit entry, number, operator)
@@ -194,6 +195,11 @@ pub fn key_all(
   // The name that marks an order as the driver's own is the one that it signs on with.
   claim before Session.sign_on(_, _, name) { name == operator }
   claim before complete(_, _, _, _, name) { name == operator }
+
+  // No order is dropped or rewritten.
+  claim every tag, entry in old entries {
+    entries.get(tag) is some(now) and now.order == entry.order
+  }
 
   // An order only stays pending if there was trouble, which is logged.
   claim if succeeds and warn never called {

@@ -129,6 +129,12 @@ fn key(folder: Path, batch: [Order], program: Program, operator: Code) -> List<E
       and keying.key_all never called
   }
 
+  claim before keying.key_all(_, to_key, _, _, _) {
+    last tags_to_list(seen, _) returned _
+      and identical(seen, to_key)
+      and every order in batch { to_key.has(order.tag()) }
+  }
+
   claim if succeeds {
     last tags_to_list returned tags and any keying.key_all(_, keyed, _, _, _) returned _ {
       result == keyed.filter_map((tag, entry) => if tags.has(tag) { entry } else { none })
