@@ -12,6 +12,9 @@
 4. **Can clerks be told to leave tags alone?** The tag is the only trace of an order whose number
    never reached the journal. If a clerk overwrites it on such an order, which has no lines yet, the
    search shows that the order is absent, and it's entered again.
+5. **Should `key` go on listing an order that's left for a clerk?** Today it lists one only if it's in
+   that run's file, or was pending when the run began. So if a run leaves another file's order for a
+   clerk, and the power fails before its listing is read, only `report` or that other file names it.
 
 ## Rules that must always hold
 1. **No order goes in twice.** An order is entered only after a successful search shows that it's
@@ -36,6 +39,7 @@
   some of its lines went in. An order that's left for a clerk is never touched again.
 - An order is also left for a clerk if its customer is unknown, if it differs from the journal, if it
   went in and can't be found, if several orders have its tag, or if it was keyed with another journal.
+- A search has failed if its page has anything on it but the list, blank lines and the menu.
 - A partial order that was keyed under another operator name counts as edited by someone else.
 - Any other trouble, such as a failed search, a hang or an order that's in use, leaves that order
   pending until the next run. The stock program is started again for the next order.
