@@ -12,9 +12,10 @@
 4. **Can clerks be told to leave tags alone?** The tag is the only trace of an order whose number
    never reached the journal. If a clerk overwrites it on such an order, which has no lines yet, the
    search shows that the order is absent, and it's entered again.
-5. **Should `key` go on listing an order that's left for a clerk?** Today it lists one only if it's in
-   that run's file, or was pending when the run began. So if a run leaves another file's order for a
-   clerk, and the power fails before its listing is read, only `report` or that other file names it.
+5. **Should `key` go on listing an order that's left for a clerk?** Today it lists one only if it's
+   in that run's file, or was pending when the run began. So if a run leaves another file's order
+   for a clerk, and the power fails before its listing is read, only `report` or a run of that other
+   file names it.
 
 ## Rules that must always hold
 1. **No order goes in twice.** An order is entered only after a successful search shows that it's
