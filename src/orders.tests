@@ -44,3 +44,7 @@ test "sorting an order's rows doesn't make it another order" {
   other = parse(header + each("F1,C1,OIL,1\n", "F1,C1,OIL,1\nF1,C1,RICE,3\n"))[0]
   expect not both.is_same_as(other) and not other.is_same_as(both)
 }
+
+test "a file's only order isn't taken for its heading" {
+  expect parse("F1,C1,OIL,1\n") fails BadRow { line: 1, .. }
+}
