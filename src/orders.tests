@@ -48,3 +48,38 @@ test "sorting an order's rows doesn't make it another order" {
 test "a file's only order isn't taken for its heading" {
   expect parse("F1,C1,OIL,1\n") fails BadRow { line: 1, .. }
 }
+
+// The lines of a file that may have lost its heading, or been cut off or wiped by a power cut.
+type Kept = Int where 1 <= it < header.size - 1
+type Product = oil | rice
+type FileLine = heading | row(Product, Few) | blank | cut_heading(Kept) | zeros
+type Few = Int where 1 <= it <= 9
+type FileLines = List<FileLine> where it.size <= 4
+
+fn text_of(line: FileLine) -> Text {
+  match line {
+    :heading => header
+    :row(product, units) => "F1,C1,{product},{units}\n"
+    :blank => "\n"
+    :cut_heading(kept) => "{header[..kept]}\n"
+    :zeros => "\u{0}\u{0}\u{0}\n"
+  }
+}
+
+test "a file is read only if it's a heading and then rows, and none of its units are lost" (
+  drawn: FileLines,
+) {
+  lines = List.filled(each(0, 1), FileLine.heading) + drawn
+  file = lines.map(line => text_of(line)).join("")
+  filled = lines.filter(line => line is not :blank)
+  is_sound = filled.first() == :heading and filled[1..].all(line => line is :row(_, _))
+
+  read = parse(file) catch _ {
+    expect not is_sound
+    return
+  }
+
+  expect is_sound
+  expect read.sum(order => order.items.sum(item => Int(item.units)))
+    == lines.sum(line => if line is :row(_, units) { Int(units) } else { 0 })
+}
