@@ -32,7 +32,8 @@
 - Ids, codes and the operator's name are put in capitals. Each is 1 to 20 letters, digits or
   `- _ . /`, and an order has 1 to 999,999 units of a product.
 - An order's rows for the same product are added up, and keyed as one line.
-- A file with a bad row, or with a known id whose order has changed, is refused whole.
+- A file with a bad row, or with a known id whose order has changed, is refused whole. So is one
+  whose heading lacks a column, even if it's empty. A file with just the heading has no orders.
 - Orders are keyed oldest first. A shortage is final, and nothing is put on back order.
 - An unknown product is left for a clerk, and the rest of its order is released. An order in which
   no line could be keyed is canceled.

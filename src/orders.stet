@@ -72,6 +72,14 @@ data Draft { customer: Code, units: Map<Code, Units> = Map() }
 pub fn parse(text: Str) -> List<Order> {
   var drafts = Map<Code, Draft>(), reader = csv.named_reader(text, ',')
   reader.rename_columns(name => name.trim().lower_ascii())
+
+  // `decode` only looks at the heading when there's a row below it.
+  for column in csv.column_names<Row>() {
+    if not reader.names.has(column) {
+      fail BadRow { line: reader.line, problem: "the heading has no {column} column" }
+    }
+  }
+
   while reader.next() {
     line = reader.line
     row = reader.decode<Row>(csv.RecordOptions { trim_cells: true })

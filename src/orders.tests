@@ -83,3 +83,11 @@ test "a file is read only if it's a heading and then rows, and none of its units
   expect read.sum(order => order.items.sum(item => Int(item.units)))
     == lines.sum(line => if line is :row(_, units) { Int(units) } else { 0 })
 }
+
+test "every column is needed, even if there are no rows" {
+  column = each("order", "customer", "product", "units")
+  expect parse("\n" + header.replace(column, "note")) fails BadRow {
+    line: 2,
+    problem: "the heading has no {column} column",
+  }
+}
