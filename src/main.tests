@@ -6,6 +6,7 @@ import server/scenarios {
   write_file,
 }
 import ./model { Model }
+import ./scripted
 import ./stockroom/depot { Depot, Product }
 import ./stockroom/main as stockroom
 
@@ -274,6 +275,30 @@ test "a run lists its file's orders and the pending ones, and report lists them 
 
     everything = run_command("report --journal j")
     expect everything.exit_code == 1 and ids_in(everything.stdout) == ["F1", "F2", "F3", "F4", "F5"]
+  })
+}
+
+test "a power cut before the listing doesn't hide another file's order from the clerk"
+    with scenarios {
+  with_depot(one_order, () => {
+    cut_after(2)
+    by_hand("ann 3 1001 T PHONED X 9")
+
+    // The next file's run leaves F1 for a clerk, and the power fails as it searches for F2.
+    write_file("orders.csv", header + "F2,C200,RICE,1\n")
+    pages: List<Text> = [
+      "REFERENCE>",
+      "ORDERS WITH REFERENCE {orders.tag_for("F1")}\n0 FOUND\nOPTION>",
+    ]
+    Exec.register_once("stockroom", scripted.after_sign_on(pages))
+    interrupted = start_command(key_command)
+    wait(1s)
+    power_loss()
+    expect interrupted.stdout() == ""
+
+    result = run_command(key_command)
+    expect result.exit_code == 1 and ids_in(result.stdout) == ["F1", "F1", "F2"]
+    expect result.stdout.count("clerk: the order went in, but its tag can't be found now") == 2
   })
 }
 
