@@ -319,6 +319,27 @@ test "the same holds if it fails again while it recovers" with scenarios {
   })
 }
 
+// The listing's rows for orders, without their padding.
+fn rows_in(listing: Str) -> List<Text> {
+  listing.lines()
+    .filter_map(line => if line.starts_with("F") { line.words().list().join(" ") } else { none })
+}
+
+test "whatever fails, and whichever file comes next, some run lists how each order ended"
+    with scenarios {
+  with_depot(one_order, () => {
+    cut_after(3)
+    write_file("orders.csv", header + "F2,C999,RICE,1\n")
+    interrupted = simulate(() => run_command(key_command))
+
+    write_file("orders.csv", header + "{each("F2", "F3")},C999,RICE,1\n")
+    listed = rows_in(interrupted.stdout) + rows_in(run_command(key_command).stdout)
+    for row in rows_in(run_command("report --journal j").stdout) {
+      expect listed.has(row) and not row.contains("pending")
+    }
+  })
+}
+
 test "several runs at once key each order once" with scenarios {
   with_depot(one_order, () => {
     results = simulate(only: [], () => tasks.map_index(3, _ => run_command(key_command)))
