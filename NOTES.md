@@ -12,10 +12,9 @@
 4. **Can clerks be told to leave tags alone?** The tag is the only trace of an order whose number
    never reached the journal. If a clerk overwrites it on such an order, which has no lines yet, the
    search shows that the order is absent, and it's entered again.
-5. **Should `key` go on listing an order that's left for a clerk?** Today it lists one only if it's
-   in that run's file, or was pending when the run began. So if a run leaves another file's order
-   for a clerk, and the power fails before its listing is read, only `report` or a run of that other
-   file names it.
+5. **Should `key` go on listing an order that's left for a clerk?** Today it stops once a run has
+   printed that, unless the order is in the run's file. It can't tell whether anyone read the
+   listing, or dealt with the order. `report` always names it.
 
 ## Rules that must always hold
 1. **No order goes in twice.** An order is entered only after a successful search shows that it's
@@ -45,8 +44,10 @@
 - A partial order that was keyed under another operator name counts as edited by someone else.
 - Any other trouble, such as a failed search, a hang or an order that's in use, leaves that order
   pending until the next run. The stock program is started again for the next order.
-- `key` lists its file's orders, and any others that were pending when it began.
-- A run waits up to 5 s for another to let go of the journal.
+- `key` lists its file's orders, and any others whose outcome no `key` has printed yet. Those count
+  toward its exit code.
+- A run waits up to 5 s for another to let go of the journal. A run holds it until its listing has
+  been written, so a long one that waits in a pager keeps other runs out.
 - A torn last record in the journal is dropped. Any earlier damage stops the program. The journal
   can then be moved aside, and the orders that already went in will be left for a clerk.
 - Where the file system can't be flushed as a whole, as on FAT or before Linux 5.17, the driver warns

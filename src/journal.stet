@@ -1,4 +1,5 @@
-// The journal: a file with a line for each batch of orders, and for each step taken with one.
+// The journal: a file with a line for each batch of orders, for each step taken with one, and for
+// each listing that said how some of them ended.
 //
 // A line is a CRC-32 in hex, a space and a JSON record. Each is synced before the next is written,
 // so a power cut can only tear the last.
@@ -26,7 +27,7 @@ Conflict is Shown {
   fn text(self) -> Text { "order {@id} is already in the journal, with other contents" }
 }
 
-type Record = orders(List<Order>) | step(id: Code, step: Step)
+type Record = orders(List<Order>) | step(id: Code, step: Step) | listed(ids: List<Code>)
 
 Record is Json { is_saved = true }
 
@@ -64,6 +65,10 @@ fn apply(edit entries: Entries, take record: Record) -> Bool {
     :step(id, step) => {
       edit entry = entries.get(tag_for(id)) else return false
       entry.apply(step) catch _ { return false }
+    }
+    :listed(ids) => for id in ids {
+      edit entry = entries.get(tag_for(id)) else return false
+      entry.mark_listed() catch _ { return false }
     }
   }
 
@@ -148,6 +153,10 @@ fn Journal.write(edit self, record: Record) {
   @file.sync()
 }
 
+fn Journal.flush_disk(self) {
+  if @disk is some(disk) and not flush(disk) { fail disk.error("", :invalid) }
+}
+
 // Adds the orders that are new, all or none. Handing in the same order again changes nothing.
 pub fn Journal.accept(edit self, edit entries: Entries, batch: [Order]) {
   claim if succeeds {
@@ -198,6 +207,26 @@ pub fn Journal.record(edit self, edit entry: Entry, step: Step) {
 
   // What the stock program shows may be only in the system's cache. If the journal reached the disk
   // first, a power cut could leave an order that's listed as supplied, and isn't there.
-  if @disk is some(disk) and not flush(disk) { fail disk.error("", :invalid) }
+  @flush_disk()
   @write(:step(entry.order.id, step))
+}
+
+// Notes that these entries have been printed, so that later runs needn't list the settled ones.
+pub fn Journal.record_listing(edit self, printed: [Entry]) {
+  claim before Journal.write(_, record) {
+    record is :listed(ids) and every id in ids {
+      any entry in printed { entry.order.id == id and entry.is_settled() }
+    }
+  }
+
+  claim before io.Appender.add(_, _) { (old self).disk is none or has_flushed() }
+
+  var ids = List<Code>()
+  for entry in printed {
+    if entry.is_settled() and not entry.is_listed { ids.push(entry.order.id) }
+  }
+
+  if ids.is_empty() { return }
+  @flush_disk()  // The listing may have gone to a file, and be only in the system's cache.
+  @write(:listed(ids))
 }

@@ -48,7 +48,13 @@ test "damage before the last record is refused, and the file is kept" {
 
 test "an intact record that makes no sense isn't taken for a torn one" {
   record_steps([])
-  record = each(Record.step("F1", :finish), :step("F2", :begin), :orders([order()]))
+  record = each(
+    Record.step("F1", :finish),
+    :step("F2", :begin),
+    :orders([order()]),
+    :listed(["F1"]),
+    :listed(["F2"]),
+  )
   save(concat([saved(), encode(record)]))
   expect read("j") fails Damaged { line: 2 }
 }
@@ -58,6 +64,30 @@ test "an order that's handed in again keeps its progress" {
   before = saved()
   record_steps([])
   expect saved() == before
+}
+
+fn list_everything() {
+  var (journal, entries) = open("j")
+  journal.record_listing(entries.values())
+}
+
+test "an order counts as listed once it's been printed as settled, and that's recorded once" {
+  taken = each(0..=5)
+  record_steps(steps()[..taken])
+  list_everything()
+  before = saved()
+  list_everything()
+  expect saved() == before and read("j").values()[0].is_listed == (taken == 5)
+}
+
+test "a listing that went to a file is on the disk before the journal tells of it" {
+  record_steps(steps())
+  var (journal, entries) = open("j")
+  io.save("listing", "F1", durable: false)
+  journal.record_listing(entries.values())
+
+  Disk.restart(each(0..10))
+  expect io.read_text("listing") == "F1" and read("j").values()[0].is_listed
 }
 
 test "a batch that reuses an id is refused whole" {

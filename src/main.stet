@@ -25,6 +25,10 @@ claim never uses keying.find_or_enter except [keying.key_order]
 claim never uses keying.complete except [keying.key_order]
 claim never uses keying.key_order except [keying.key_all]
 
+// An order only counts as listed if `key` has journaled that.
+claim never uses progress.Entry.mark_listed except [journal.replay]
+claim never uses journal.Journal.record_listing except [key]
+
 // Nothing is typed but by the functions whose claims say what they type.
 claim never uses screen.Screen.enter except [
   dialogue.Session.sign_on,
@@ -83,6 +87,8 @@ const failed: u8 = 2
 const lock_wait = 5s
 
 fn print_report(entries: [Entry]) -> u8 {
+  claim if succeeds { io.write_stdout(report.text(entries)) returned _ }
+
   io.write_stdout(report.text(entries))
   report.standing(entries).exit_code
 }
@@ -107,19 +113,23 @@ fn take_lock(folder: Path) -> io.File {
 fn tags_to_list(entries: Entries, batch: [Order]) -> Set<Text> {
   claim every order in batch { result.has(order.tag()) }
   claim every tag, entry in entries {
-    result.has(tag) == (not entry.is_settled() or batch.any(order => order.tag() == tag))
+    result.has(tag) == (not entry.is_listed or batch.any(order => order.tag() == tag))
   }
+
+  // No order is worked on without being listed.
+  claim every tag, entry in entries { entry.is_settled() or result.has(tag) }
 
   var tags = Set.of(batch.map(order => order.tag()))
   for tag, entry in entries {
-    if not entry.is_settled() { _ = tags.add(tag) }
+    if not entry.is_listed { _ = tags.add(tag) }
   }
 
   tags
 }
 
-// Returns the entries of the batch, and of any other order that was unfinished.
-fn key(folder: Path, batch: [Order], program: Program, operator: Code) -> List<Entry> {
+// Keys and lists the batch, and any other order whose outcome no run has listed yet. Returns the
+// exit code.
+fn key(folder: Path, batch: [Order], program: Program, operator: Code) -> u8 {
   claim before journal.open(opened) { opened == folder and take_lock(folder) returned _ }
 
   // The batch is journaled, and what to list is chosen, before anything is keyed.
@@ -135,11 +145,15 @@ fn key(folder: Path, batch: [Order], program: Program, operator: Code) -> List<E
       and every order in batch { to_key.has(order.tag()) }
   }
 
-  claim if succeeds {
+  claim if succeeds { last print_report returned code and code == result }
+  claim before print_report(printed) {
     last tags_to_list returned tags and any keying.key_all(_, keyed, _, _, _) returned _ {
-      result == keyed.filter_map((tag, entry) => if tags.has(tag) { entry } else { none })
+      printed == keyed.filter_map((tag, entry) => if tags.has(tag) { entry } else { none })
     }
   }
+
+  // If the power fails or the output is lost, the next run lists the orders.
+  claim before journal.Journal.record_listing(_, printed) { print_report(printed) returned _ }
 
   lock = take_lock(folder)
   var (writer, entries) = journal.open(folder)
@@ -147,7 +161,11 @@ fn key(folder: Path, batch: [Order], program: Program, operator: Code) -> List<E
 
   listed = tags_to_list(entries, batch)
   keying.key_all(edit writer, edit entries, program, lock, operator)
-  entries.filter_map((tag, entry) => if listed.has(tag) { entry } else { none })
+
+  listing = entries.filter_map((tag, entry) => if listed.has(tag) { entry } else { none })
+  exit_code = print_report(listing)
+  writer.record_listing(listing)
+  exit_code
 }
 
 fn run(options: Options) -> u8 {
@@ -158,7 +176,7 @@ fn run(options: Options) -> u8 {
       operator = Code.of(how.operator.upper_ascii())
         else fail Refused { why: "--operator must be {orders.code_rule}" }
       program = Program { command: exec.any_program(how.run.setting(), args), timeout: how.timeout }
-      print_report(key(folder, read_orders(file), program, operator))
+      key(folder, read_orders(file), program, operator)
     }
   }
 }

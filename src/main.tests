@@ -299,6 +299,7 @@ test "a power cut before the listing doesn't hide another file's order from the 
     result = run_command(key_command)
     expect result.exit_code == 1 and ids_in(result.stdout) == ["F1", "F1", "F2"]
     expect result.stdout.count("clerk: the order went in, but its tag can't be found now") == 2
+    expect ids_in(run_command(key_command).stdout) == ["F2"]
   })
 }
 

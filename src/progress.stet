@@ -31,11 +31,13 @@ pub type Entry {
   pub readonly stage: Stage = :waiting,
   pub readonly number: Int? = none,
   pub readonly answers: List<Answer> = [],
+  pub readonly is_listed: Bool = false,  // A run has printed how the order ended.
 }
   claim @answers.size <= @order.items.size
   claim every at in 0..@answers.size { @answers[at].is_for(@order.items[at]) }
   claim if @stage is :waiting | :begun { @number is none and @answers.is_empty() }
   claim if @stage is :finished { @answers.size == @order.items.size }
+  claim if @is_listed { @stage is :finished | :left(_) }
 
 pub data Tally { supplied: Int = 0, shorted: Int = 0, unresolved: Int = 0 }
 
@@ -58,6 +60,7 @@ pub fn Entry.lines(self) -> List<Line> {
 // Fails, and changes nothing, if the step can't come next.
 pub fn Entry.apply(edit self, step: Step) {
   claim @order == old @order
+  claim @is_listed == old @is_listed
   claim if fails { self == old self }
   claim if (old self).is_settled() { fails }
   claim if succeeds { (@stage is :finished) == (step is :finish) }
@@ -80,6 +83,11 @@ pub fn Entry.apply(edit self, step: Step) {
     :leave(reason) if not @is_settled() => @stage = :left(reason)
     else => fail OutOfTurn {}
   }
+}
+
+pub fn Entry.mark_listed(edit self) {
+  if not @is_settled() { fail OutOfTurn {} }
+  @is_listed = true
 }
 
 // Accounts for the units of the order's item at this position.
