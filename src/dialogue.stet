@@ -238,12 +238,18 @@ pub fn Session.pack_size(edit self, product: Code) -> Units? {
   size
 }
 
+spec fn has_just_shown_pack_size(product: Code, pack_size: Units) -> Bool {
+  last Screen.enter returned page and any line in page.lines {
+    line.strip_prefix("{product} COMES IN PACKS OF ") is some(size) and size.to_int() == pack_size
+  }
+}
+
 // Adds a line to the open order, and returns it as it was saved.
 pub fn Session.add_line(edit self, product: Code, pack_size: Units, packs: Units) -> Line {
   claim before Screen.enter(_, answer) {
     (is_first() and answer == "A")
       or (is_at("PRODUCT") and answer == product)
-      or (is_at("PACKS") and answer == "{packs}")
+      or (is_at("PACKS") and has_just_shown_pack_size(product, pack_size) and answer == "{packs}")
       or (has_just_shown("ADD {packs} PACKS OF {product}", "CONFIRM") and answer == "Y")
   }
 
