@@ -6,15 +6,32 @@
    by reference, to show who last changed an order, and to lock an order that's being amended.
 2. **Does the real program write a change to its files before it confirms it?** The driver takes it
    that it does, on this machine, though it needn't sync them. A finished order isn't checked again.
+   So one that the program loses, or that a clerk cancels later, is still listed as supplied.
    Over telnet or ssh, neither that nor the end of an old session would be in the driver's hands.
 3. **Should a part pack be rounded up?** It isn't. 30 units in packs of 12 are keyed as 2 packs, and
    the other 6 units are shorted.
 4. **Can clerks be told to leave tags alone?** The tag is the only trace of an order whose number
-   never reached the journal. If a clerk overwrites it on such an order, which has no lines yet, the
-   search shows that the order is absent, and it's entered again.
+   never reached the journal. If a clerk overwrites it on such an order, the search shows that the
+   order is absent, and it's entered again with no warning. If the clerk also filled and released
+   the first, **the customer gets the goods twice.** The alternative is to leave every order that was
+   begun and can't be found for a clerk.
 5. **Should `key` go on listing an order that's left for a clerk?** Today it stops once a run has
    printed that, unless the order is in the run's file. It can't tell whether anyone read the
    listing, or dealt with the order. `report` always names it.
+6. **Can an order's rows come twice in one file?** Rows for the same product are added up, so an
+   order that a rep sends twice in one export is keyed at **double its units**, with no warning. The
+   alternative is to refuse a file that repeats a product within an order.
+7. **Can the export end with a count of its rows?** Nothing shows that a file is whole. If it's cut
+   off after `F1,C100,RICE,3` of `F1,C100,RICE,300`, then 3 units are keyed and released, and the
+   whole file is later refused as changed. Requiring a last newline would catch only some of these.
+8. **Can the journal's place be fixed when the driver is installed?** Nothing checks that there's
+   just one, or that it's on the stock program's file system. Two runs at once with different
+   journals can each enter the same order.
+9. **Should a long damaged end of the journal stop the program?** It looks like one torn record, so
+   it's dropped with no warning, however many records it covers. An order whose records were all
+   there is forgotten until its file is run again. Stopping would need a person after some power cuts.
+10. **How should a clerk take over an order that stays pending?** One whose screen can never be read,
+    as after a clerk's name with a cursor key in it, isn't touched, but every run exits with 3.
 
 ## Rules that must always hold
 1. **No order goes in twice.** An order is entered only after a successful search shows that it's
@@ -48,7 +65,8 @@
   toward its exit code.
 - A run waits up to 5 s for another to let go of the journal. A run holds it until its listing has
   been written, so a long one that waits in a pager keeps other runs out.
-- A torn last record in the journal is dropped. Any earlier damage stops the program. The journal
-  can then be moved aside, and the orders that already went in will be left for a clerk.
+- A torn or damaged end of the journal is dropped. Damage with a record after it stops the program.
+  The journal can then be moved aside, and each unfinished file run again. The orders that already
+  went in will be left for a clerk.
 - Where the file system can't be flushed as a whole, as on FAT or before Linux 5.17, the driver warns
   and goes on.
