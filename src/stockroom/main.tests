@@ -50,3 +50,11 @@ test "a product that was removed by hand is an error" with scenarios {
     expect run_command("d", input: "ann\r3\r1001\rC\rY\r").exit_code == 2
   })
 }
+
+test "a cut has to come after at least one save" with scenarios {
+  with_depot(() => {
+    command = "d --cut {each(Int.min_value(), -1, 0)}"
+    expect run_command(command, input: "ann\r1\rC1\rR1\rY\r9\r").exit_code == 2
+    expect read_file("d/depot.json") == records
+  })
+}
