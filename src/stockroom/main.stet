@@ -8,8 +8,10 @@ import ./depot { Depot, Line, Missing, Order, Quantity, Status }
 // A stand-in for an old stock program.
 data Options {
   folder: cli.File,  // the folder that holds depot.json
-  cut: Int?,         // lose power after this many saves, before confirming the last
+  cut: Saves?,       // lose power after this many saves, before confirming the last
 }
+
+type Saves = Int where 1 <= it
 
 Options is cli.Cli { folder as "FOLDER" }
 
@@ -19,7 +21,7 @@ const reference_size = 12
 data HungUp {}
 data PowerCut {}
 
-type Session { folder: Path, operator: Text, saves_until_cut: Int? }
+type Session { folder: Path, operator: Text, saves_until_cut: Saves? }
 
 fn say(line: Str) { io.write_stdout("{line}\r\n") }
 
@@ -61,8 +63,8 @@ fn line_text(line: Line) -> Text {
 fn Session.save(edit self, apply: fn(edit Depot) fails Missing) {
   depot.change(@folder, apply)
   if edit @saves_until_cut is some(left) {
+    if left == 1 { fail PowerCut {} }
     left -= 1
-    if left <= 0 { fail PowerCut {} }
   }
 }
 
