@@ -28,8 +28,9 @@
    just one, or that it's on the stock program's file system. Two runs at once with different
    journals can each enter the same order.
 9. **Should a long damaged end of the journal stop the program?** It looks like one torn record, so
-   it's dropped with no warning, however many records it covers. An order whose records were all
-   there is forgotten until its file is run again. Stopping would need a person after some power cuts.
+   it's dropped with no warning, however many records it covers. If it covers all of an order's,
+   that order is forgotten until its file is run again. The alternative is to stop, which would need
+   a person after some power cuts.
 10. **How should a clerk take over an order that stays pending?** One whose screen can never be read,
     as after a clerk's name with a cursor key in it, isn't touched, but every run exits with 3.
 
