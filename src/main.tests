@@ -102,6 +102,24 @@ test "a file with a mistake in it is refused before anything is keyed" with scen
   })
 }
 
+// Expects `key` to refuse the file, with nothing of it journaled or keyed.
+fn expect_refused(message: Str) {
+  expect run_command(key_command)
+    == CommandResult { exit_code: 2, stderr: "keyonce: orders.csv: {message}\n" }
+  expect keyed() == [] and read_file("j/orders.journal") is none
+}
+
+test "an order that's in a file twice isn't doubled" with scenarios {
+  twice = "F1,C100,RICE,5\nF1,C100,BEANS,24\n"
+  (rows, line) =
+    each(("{twice}F2,C200,RICE,1\n{twice}", 5), ("F1,C100,RICE,5\nf1,c100, rice ,3\n", 3))
+
+  with_depot(
+    header + rows,
+    () => expect_refused("line {line}: order F1 already has a row for RICE"),
+  )
+}
+
 test "a journal that's missing or damaged isn't reported as empty" with scenarios {
   with_depot(demo_orders, () => {
     expect run_command("report --journal j") == CommandResult {
