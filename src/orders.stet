@@ -68,8 +68,32 @@ fn read_units(units: Int, line: Int) -> Units {
 
 data Draft { customer: Code, units: Map<Code, Units> = Map() }
 
+spec fn Row.gives(self, id: Code, product: Code, units: Units) -> Bool {
+  @order.upper_ascii() == id and @product.upper_ascii() == product and @units == units
+}
+
+spec fn is_from_a_row(id: Code, product: Code, units: Units) -> Bool {
+  any csv.Reader.decode<Row> returned row { row.gives(id, product, units) }
+}
+
 // Returns the orders in the order of their first rows. Rows for the same product are added up.
 pub fn parse(text: Str) -> List<Order> {
+  // An order has just the units that one row gives for each of its products.
+  claim if succeeds {
+    every order in result {
+      every item in order.items { is_from_a_row(order.id, item.product, item.units) }
+    }
+  }
+
+  // No row is lost or written over.
+  claim if succeeds {
+    every csv.Reader.decode<Row> returned row {
+      any order in result {
+        any item in order.items { row.gives(order.id, item.product, item.units) }
+      }
+    }
+  }
+
   var drafts = Map<Code, Draft>(), reader = csv.named_reader(text, ',')
   reader.rename_columns(name => name.trim().lower_ascii())
 
@@ -81,6 +105,16 @@ pub fn parse(text: Str) -> List<Order> {
   }
 
   while reader.next() {
+    invariant every id, draft in drafts {
+      every product, units in draft.units { is_from_a_row(id, product, units) }
+    }
+
+    invariant every csv.Reader.decode<Row> returned row {
+      any id, draft in drafts {
+        any product, units in draft.units { row.gives(id, product, units) }
+      }
+    }
+
     line = reader.line
     row = reader.decode<Row>(csv.RecordOptions { trim_cells: true })
     id = read_code(row.order, "order", line)

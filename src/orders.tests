@@ -91,3 +91,37 @@ test "every column is needed, even if there are no rows" {
     problem: "the heading has no {column} column",
   }
 }
+
+// A row whose id and product may be in small letters, with spaces around them.
+type OrderId = f1 | f2
+data Typed { id: OrderId, product: Product, units: Few, is_untidy: Bool }
+type TypedRows = List<Typed> where it.size <= 5
+
+fn Typed.codes(self) -> (Text, Text) { (@id.name.upper_ascii(), @product.name.upper_ascii()) }
+
+fn Typed.line(self) -> Text {
+  (id, product) = if @is_untidy { (" {@id} ", " {@product} ") } else { @codes() }
+  "{id},C1,{product},{@units}\n"
+}
+
+test "each row is an item of its own, or the file is refused at the first repeat" (
+  rows: TypedRows,
+) {
+  file = header + rows.map(row => row.line()).join("")
+  for at, row in rows {
+    if not rows[..at].any(earlier => earlier.codes() == row.codes()) { continue }
+    (id, product) = row.codes()
+    expect parse(file) fails BadRow {
+      line: at + 2,
+      problem: "order {id} already has a row for {product}",
+    }
+
+    return
+  }
+
+  read = parse(file).flat_map(order => {
+    order.items.map(wanted => "{order.id},C1,{wanted.product},{wanted.units}\n")
+  })
+
+  expect read.sorted() == rows.map(row => Typed { ..row, is_untidy: false }.line()).sorted()
+}
