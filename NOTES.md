@@ -18,9 +18,6 @@
 5. **Should `key` go on listing an order that's left for a clerk?** Today it stops once a run has
    printed that, unless the order is in the run's file. It can't tell whether anyone read the
    listing, or dealt with the order. `report` always names it.
-6. **Can an order's rows come twice in one file?** Rows for the same product are added up, so an
-   order that a rep sends twice in one export is keyed at **double its units**, with no warning. The
-   alternative is to refuse a file that repeats a product within an order.
 7. **Can the export end with a count of its rows?** Nothing shows that a file is whole. If it's cut
    off after `F1,C100,RICE,3` of `F1,C100,RICE,300`, then 3 units are keyed and released, and the
    whole file is later refused as changed. Requiring a last newline would catch only some of these.
@@ -44,11 +41,14 @@
 5. **No order is forgotten.** Whenever the power fails, running the same command again finishes the
    work, or names what a clerk has to look at.
 6. **What's listed as supplied really went in.**
+7. **An order is keyed with just the units that one row gives for each product.**
 
 ## Other rules
 - Ids, codes and the operator's name are put in capitals. Each is 1 to 20 letters, digits or
   `- _ . /`, and an order has 1 to 999,999 units of a product.
-- An order's rows for the same product are added up, and keyed as one line.
+- A file in which an order has two rows for one product is refused whole, whatever their units. The
+  message gives the first repeat's line, the order and the product.
+- An order in the journal keeps its units, even if an older build added them up from several rows.
 - A file with a bad row, or with a known id whose order has changed, is refused whole. So is one
   whose heading lacks a column, even if it's empty. A file with just the heading has no orders.
 - Orders are keyed oldest first. A shortage is final, and nothing is put on back order.

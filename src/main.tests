@@ -434,9 +434,24 @@ data Shelf { pack_size: Small, packs: Small }
 type Rows = List<Wanted> where it.size <= 6
 type Cuts = List<Small> where it.size <= 3
 
-fn with_small_world(rows: [Wanted], shelves: [Shelf], scene: fn()) {
-  file = header + rows.map(row => "{row.order},C100,{row.goods},{row.units}\n").join("")
-  with_depot(file, () => {
+fn file_of(rows: [Wanted]) -> Text {
+  header + rows.map(row => "{row.order},C100,{row.goods},{row.units}\n").join("")
+}
+
+// If the drawn rows have a repeat, their file has to be refused, and is then put right. The scene
+// is given the rows that are left.
+fn with_small_world(drawn: [Wanted], shelves: [Shelf], scene: fn([Wanted])) {
+  var rows = List<Wanted>()
+  for row in drawn {
+    if not rows.any(kept => kept.order == row.order and kept.goods == row.goods) { rows.push(row) }
+  }
+
+  with_depot(file_of(drawn), () => {
+    if rows.size < drawn.size {
+      expect run_command(key_command).exit_code == 2 and keyed() == []
+      write_file("orders.csv", file_of(rows))
+    }
+
     change_records(
       (edit depot) => for at, shelf in shelves {
         depot.products[if at == 0 { "A" } else { "B" }] = Product {
@@ -446,16 +461,16 @@ fn with_small_world(rows: [Wanted], shelves: [Shelf], scene: fn()) {
       }
     )
 
-    scene()
+    scene(rows)
   })
 }
 
 test "after any cuts, the depot and the report agree with a plain model" (
-  rows: Rows,
+  drawn: Rows,
   shelves: [Shelf; 2],
   cuts: Cuts,
 ) with scenarios {
-  with_small_world(rows, shelves, () => {
+  with_small_world(drawn, shelves, rows => {
     for saves in cuts {
       _ = run_command("{key_command} --cut {saves}")
       power_loss()
@@ -472,9 +487,7 @@ test "after any cuts, the depot and the report agree with a plain model" (
       code = goods.name.upper_ascii()
       var ordered = 0, packs_wanted = 0
       for id in OrderId.all {
-        units =
-          rows.filter(row => row.order == id and row.goods == goods).sum(row => Int(row.units))
-        if units == 0 { continue }
+        units = rows.first_where(row => row.order == id and row.goods == goods)?.units else continue
         ordered += units
         shelf = shelves.get(Int(goods)) else continue
         packs_wanted += units / shelf.pack_size
@@ -567,13 +580,13 @@ fn run_beside(edit model: Model, cut: Int?) {
   expect result.exit_code == model.exit_code(expected)
 }
 
-fn check_against_model(rows: [Wanted], shelves: [Shelf], rounds: [Round]) {
-  var model = Model()
-  for row in rows {
-    model.add_row(row.order.name.upper_ascii(), row.goods.name.upper_ascii(), row.units)
-  }
+fn check_against_model(drawn: [Wanted], shelves: [Shelf], rounds: [Round]) {
+  with_small_world(drawn, shelves, rows => {
+    var model = Model()
+    for row in rows {
+      model.add_row(row.order.name.upper_ascii(), row.goods.name.upper_ascii(), row.units)
+    }
 
-  with_small_world(rows, shelves, () => {
     for round in rounds {
       run_beside(edit model, round.cut)
       for event in round.then { bring_about(event) }

@@ -15,8 +15,9 @@ data Cut {}
 
 pub fn Model.new() -> Model { Model { jobs: Map() } }
 
+// The order mustn't have a row for the product yet.
 pub fn Model.add_row(edit self, id: Str, product: Str, units: Int) {
-  @jobs.get_or_insert(id, Job { id }).units.get_or_insert(product, 0) += units
+  @jobs.get_or_insert(id, Job { id }).units[product] = units
 }
 
 fn Job.key(edit self, edit depot: Depot, saved: fn() fails Cut) {

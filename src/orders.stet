@@ -76,7 +76,7 @@ spec fn is_from_a_row(id: Code, product: Code, units: Units) -> Bool {
   any csv.Reader.decode<Row> returned row { row.gives(id, product, units) }
 }
 
-// Returns the orders in the order of their first rows. Rows for the same product are added up.
+// Returns the orders in the order of their first rows.
 pub fn parse(text: Str) -> List<Order> {
   // An order has just the units that one row gives for each of its products.
   claim if succeeds {
@@ -120,14 +120,17 @@ pub fn parse(text: Str) -> List<Order> {
     id = read_code(row.order, "order", line)
     customer = read_code(row.customer, "customer", line)
     product = read_code(row.product, "product", line)
-    units = read_units(row.units, line)
 
     edit draft = drafts.get_or_insert(id, Draft { customer })
     if draft.customer != customer {
       fail BadRow { line, problem: "order {id} has two customers" }
     }
 
-    draft.units[product] = read_units((draft.units.get(product) else 0) + units, line)
+    if draft.units.has(product) {
+      fail BadRow { line, problem: "order {id} already has a row for {product}" }
+    }
+
+    draft.units[product] = read_units(row.units, line)
   }
 
   drafts.map((id, draft) => Order {

@@ -2,9 +2,9 @@ const header = "order,customer,product,units\n"
 
 fn item(product: Code, units: Units) -> Item { Item { product, units } }
 
-test "rows are gathered into orders, and a repeated product is added up" {
-  expect parse(header + "f1,c1,rice,5\nF2,C2,OIL,1\n F1 ,C1,SALT, 2\nF1,C1,RICE,3\n") == [
-    Order { id: "F1", customer: "C1", items: [item("RICE", 8), item("SALT", 2)] },
+test "rows are gathered into orders, wherever they are in the file" {
+  expect parse(header + "f1,c1,rice,5\nF2,C2,OIL,1\n F1 ,C1,SALT, 2\nF1,C1,OIL,3\n") == [
+    Order { id: "F1", customer: "C1", items: [item("RICE", 5), item("SALT", 2), item("OIL", 3)] },
     Order { id: "F2", customer: "C2", items: [item("OIL", 1)] },
   ]
 }
@@ -21,8 +21,14 @@ test "a code can't smuggle in keystrokes, or overflow its field" {
 
 test "units have to fit the stock program's field" {
   expect parse(header + "F1,C1,OIL,{each(0, -1, 1_000_000)}\n") fails BadRow { line: 2, .. }
-  expect parse(header + "F1,C1,OIL,999999\nF1,C1,OIL,1\n") fails BadRow { line: 3, .. }
   expect parse(header + "F1,C1,OIL,1.5\n") fails csv.RecordError { line: 2, .. }
+}
+
+test "an order has one row for a product, whatever their units" {
+  expect parse(header + "F1,C1,OIL,999999\nF1,C1,OIL,{each(0, 1, 999_999)}\n") fails BadRow {
+    line: 3,
+    problem: "order F1 already has a row for OIL",
+  }
 }
 
 test "an order has one customer" {
@@ -66,13 +72,15 @@ fn text_of(line: FileLine) -> Text {
   }
 }
 
-test "a file is read only if it's a heading and then rows, and none of its units are lost" (
+test "a file is read only if it's a heading and then rows with no repeat, and none of its units are lost" (
   drawn: FileLines,
 ) {
   lines = List.filled(each(0, 1), FileLine.heading) + drawn
   file = lines.map(line => text_of(line)).join("")
   filled = lines.filter(line => line is not :blank)
-  is_sound = filled.first() == :heading and filled[1..].all(line => line is :row(_, _))
+  products =
+    Set.of(filled.filter_map(line => if line is :row(product, _) { product } else { none }))
+  is_sound = filled.first() == :heading and products.size == filled.size - 1
 
   read = parse(file) catch _ {
     expect not is_sound
