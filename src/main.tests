@@ -120,6 +120,18 @@ test "an order that's in a file twice isn't doubled" with scenarios {
   )
 }
 
+test "a file that was cut off inside its last number isn't keyed, and the whole one then is"
+    with scenarios {
+  cut = header + "F1,C100,BEANS,24\nF2,C200,RICE,1\nF1,C100,RICE,3"
+  with_depot(cut, () => {
+    expect_refused("line 4: there's no line break at its end, so the file may have been cut off")
+
+    write_file("orders.csv", "{cut}00\n".replace("\n", each("\n", "\r\n")))
+    expect run_command(key_command).exit_code == 0
+    expect keyed() == ["C100 released BEANS:2/2 RICE:300/300", "C200 released RICE:1/1"]
+  })
+}
+
 test "a journal that's missing or damaged isn't reported as empty" with scenarios {
   with_depot(demo_orders, () => {
     expect run_command("report --journal j") == CommandResult {
