@@ -133,3 +133,27 @@ test "each row is an item of its own, or the file is refused at the first repeat
 
   expect read.sorted() == rows.map(row => Typed { ..row, is_untidy: false }.line()).sorted()
 }
+
+test "a file that's cut anywhere inside a line is refused" (units: [Units; 2]) {
+  ending = each("\n", "\r\n")
+  grid: List<List<Text>> = [
+    ["order", "customer", "product", "units"],
+    ["F10", "C10", "RICE", "{units[0]}"],
+    ["F20", "C20", "OIL", "{units[1]}"],
+  ]
+
+  whole = [
+    Order { id: "F10", customer: "C10", items: [item("RICE", units[0])] },
+    Order { id: "F20", customer: "C20", items: [item("OIL", units[1])] },
+  ]
+
+  // Any column may come last, and part of a code is still a code.
+  first = each(0..4)
+  var file = ""
+  for at, cells in grid {
+    line = (cells[first..] + cells[..first]).join(",") + ending
+    for kept in 1..line.size { expect parse(file + line[..kept]) fails _ }
+    file += line
+    expect parse(file) == whole[..at]
+  }
+}
