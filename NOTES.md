@@ -18,9 +18,6 @@
 5. **Should `key` go on listing an order that's left for a clerk?** Today it stops once a run has
    printed that, unless the order is in the run's file. It can't tell whether anyone read the
    listing, or dealt with the order. `report` always names it.
-7. **Can the export end with a count of its rows?** Nothing shows that a file is whole. If it's cut
-   off after `F1,C100,RICE,3` of `F1,C100,RICE,300`, then 3 units are keyed and released, and the
-   whole file is later refused as changed. Requiring a last newline would catch only some of these.
 8. **Can the journal's place be fixed when the driver is installed?** Nothing checks that there's
    just one, or that it's on the stock program's file system. Two runs at once with different
    journals can each enter the same order.
@@ -48,6 +45,8 @@
   `- _ . /`, and an order has 1 to 999,999 units of a product.
 - A file in which an order has two rows for one product is refused whole, whatever their units. The
   message gives the first repeat's line, the order and the product.
+- A file whose last line has no line break after it is refused whole, since it may have been cut
+  off. That goes for a lone heading too. A line break is LF or CR LF.
 - An order in the journal keeps its units, even if an older build added them up from several rows.
 - A file with a bad row, or with a known id whose order has changed, is refused whole. So is one
   whose heading lacks a column, even if it's empty. A file with just the heading has no orders.

@@ -94,6 +94,14 @@ pub fn parse(text: Str) -> List<Order> {
     }
   }
 
+  // What's left of a row that was cut off may look like a whole one.
+  if not text.is_empty() and not text.ends_with("\n") {
+    fail BadRow {
+      line: text.count("\n") + 1,
+      problem: "there's no line break at its end, so the file may have been cut off",
+    }
+  }
+
   var drafts = Map<Code, Draft>(), reader = csv.named_reader(text, ',')
   reader.rename_columns(name => name.trim().lower_ascii())
 
