@@ -2,8 +2,8 @@
 import json
 import tasks
 import server/scenarios {
-  CommandResult, becomes_true, power_loss, read_file, remove_file, run_command, start_command, wait,
-  write_file,
+  CommandResult, becomes_true, power_loss, read_file, read_file_bytes, remove_file, run_command,
+  start_command, wait, write_file,
 }
 import ./model { Model }
 import ./scripted
@@ -142,6 +142,30 @@ test "a journal that's missing or damaged isn't reported as empty" with scenario
     write_file("j/orders.journal", "00000000 \{\"\n00000000 \{\"\n")
     expect run_command(each("report --journal j", key_command))
       == CommandResult { exit_code: 2, stderr: "keyonce: the journal is damaged at line 1\n" }
+  })
+}
+
+fn damage_warning(size: Int) -> Text {
+  "keyonce: the journal's end is torn or damaged, so its last {size} bytes are dropped. Run the latest files again.\n"
+}
+
+test "a journal that's zeros from byte 100 on gets a warning from both commands" with scenarios {
+  with_depot(demo_orders, () => {
+    expect run_command(key_command).exit_code == 1
+    whole = read_file_bytes("j/orders.journal") else panic("it was written")
+    write_file("j/orders.journal", whole[..100] + List.filled(whole.size - 100, u8(0)))
+    write_file("orders.csv", header)
+
+    for command in ["report --journal j", key_command] {
+      expect run_command(command) == CommandResult {
+        exit_code: 0,
+        stdout: report.text([]),
+        stderr: damage_warning(whole.size),
+      }
+    }
+
+    expect run_command("report --journal j")
+      == CommandResult { exit_code: 0, stdout: report.text([]) }
   })
 }
 
