@@ -77,6 +77,9 @@ fn apply(edit entries: Entries, take record: Record) -> Bool {
 
 // Returns the entries, and the size of the part that they came from. The rest is a torn record.
 fn replay(contents: [u8]) -> (Entries, Size) {
+  // There's a warning exactly when something is left out.
+  claim if succeeds { (Log.line called) == (result.1 < contents.size) }
+
   var entries = Map<Text, Entry>(), end = 0, line_number = 1
   while contents[end..].cut('\n') is (line, some(_)) {
     payload = intact_payload(line) else break
@@ -123,6 +126,12 @@ pub fn open(folder: Path) -> (Journal, Entries) {
   claim if succeeds {
     io.Appender.cut_to returned _
       and after io.Appender.cut_to(_, _) returned _ { io.Appender.sync returned _ }
+  }
+
+  // Nothing that it has read is cut off before there has been a warning.
+  claim before io.Appender.cut_to(_, kept) {
+    last io.File.read_all returned contents
+      and (kept == contents.size or after io.File.read_all(_, _) returned _ { Log.line called })
   }
 
   // Flushing is only given up where the system says that it isn't supported.

@@ -160,3 +160,24 @@ test "any one damaged byte before the last record is refused" {
     expect replay(damaged) fails Damaged { line }
   }
 }
+
+test "wherever the journal's sound part ends, what follows gets a warning with its size"
+    with Log = FakeLog.new() {
+  record_steps(steps())
+  whole = saved()
+  is_zeroed = each(false, true)
+  for from in 0..=whole.size {
+    damaged = whole[..from] + List.filled(if is_zeroed { whole.size - from } else { 0 }, u8(0))
+    sound = (whole[..from].find_last('\n') else -1) + 1
+    lost = damaged.size - sound
+    save(damaged)
+
+    Log.lines.clear()
+    _ = read("j")
+    expect saved() == damaged
+    _ = open("j")
+    expect saved() == whole[..sound]
+    expect Log.lines.size == if lost == 0 { 0 } else { 2 }
+    expect Log.lines.all(line => line.contains("damaged") and line.contains(" {lost} bytes "))
+  }
+}

@@ -25,6 +25,9 @@ claim never uses keying.find_or_enter except [keying.key_order]
 claim never uses keying.complete except [keying.key_order]
 claim never uses keying.key_order except [keying.key_all]
 
+// The journal is only cut short by the function whose claim says that it warns first.
+claim never uses io.Appender.cut_to except [journal.open]
+
 // An order only counts as listed if `key` has journaled that.
 claim never uses progress.Entry.mark_listed except [journal.replay]
 claim never uses journal.Journal.record_listing except [key]
