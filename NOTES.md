@@ -21,10 +21,6 @@
 8. **Can the journal's place be fixed when the driver is installed?** Nothing checks that there's
    just one, or that it's on the stock program's file system. Two runs at once with different
    journals can each enter the same order.
-9. **Should a long damaged end of the journal stop the program?** It looks like one torn record, so
-   it's dropped with no warning, however many records it covers. If it covers all of an order's,
-   that order is forgotten until its file is run again. The alternative is to stop, which would need
-   a person after some power cuts.
 10. **How should a clerk take over an order that stays pending?** One whose screen can never be read,
     as after a clerk's name with a cursor key in it, isn't touched, but every run exits with 3.
 
@@ -39,6 +35,7 @@
    work, or names what a clerk has to look at.
 6. **What's listed as supplied really went in.**
 7. **An order is keyed with just the units that one row gives for each product.**
+8. **Nothing is dropped from the journal without a warning.**
 
 ## Other rules
 - Ids, codes and the operator's name are put in capitals. Each is 1 to 20 letters, digits or
@@ -65,8 +62,11 @@
   toward its exit code.
 - A run waits up to 5 s for another to let go of the journal. A run holds it until its listing has
   been written, so a long one that waits in a pager keeps other runs out.
-- A torn or damaged end of the journal is dropped. Damage with a record after it stops the program.
-  The journal can then be moved aside, and each unfinished file run again. The orders that already
-  went in will be left for a clerk.
+- A torn or damaged end of the journal is dropped, with a warning on standard error that gives its
+  size. The warning doesn't change the exit code. `report` leaves the file as it is, and `key` warns
+  before it cuts the end off. Since `report` never waits, it could also take a record that a run is
+  writing at that instant for a torn one.
+- Damage with a record after it stops the program. The journal can then be moved aside, and each
+  unfinished file run again. The orders that already went in will be left for a clerk.
 - Where the file system can't be flushed as a whole, as on FAT or before Linux 5.17, the driver warns
   and goes on.

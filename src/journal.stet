@@ -75,7 +75,8 @@ fn apply(edit entries: Entries, take record: Record) -> Bool {
   true
 }
 
-// Returns the entries, and the size of the part that they came from. The rest is a torn record.
+// Returns the entries, and the size of the part that they came from. The rest may be one torn
+// record, or damage that covers several, and the two can't be told apart.
 fn replay(contents: [u8]) -> (Entries, Size) {
   // There's a warning exactly when something is left out.
   claim if succeeds { (Log.line called) == (result.1 < contents.size) }
@@ -91,6 +92,12 @@ fn replay(contents: [u8]) -> (Entries, Size) {
 
   // A power cut can't explain a bad record that has another after it.
   if has_second_record(contents[end..]) { fail Damaged { line: line_number } }
+
+  if end < contents.size {
+    Log.line(
+      "keyonce: the journal's end is torn or damaged, so its last {contents.size - end} bytes are dropped. Run the latest files again."
+    )
+  }
 
   (entries, end)
 }
