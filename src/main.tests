@@ -279,6 +279,22 @@ test "an order whose tag was removed or copied isn't entered again" with scenari
   })
 }
 
+fn reentry_warning(id: Str) -> Text {
+  "keyonce: order {id} for C100 is being entered again, since an earlier run began it and its tag can't be found. Check that it isn't there under another reference.\n"
+}
+
+test "a doubtful order that a clerk has retagged is entered again, with a warning" with scenarios {
+  with_depot(header + "F1,C100,RICE,5\n", () => {
+    cut_after(1)
+    by_hand("ann 3 1001 T PHONED A RICE 5 Y R Y X 9")
+
+    result = run_command(key_command)
+    expect result.exit_code == 0 and result.stderr == reentry_warning("F1")
+    expect rows_in(result.stdout) == ["F1 C100 K32XC2TLVQV6 1002 RICE 5 5 0 0"]
+    expect keyed() == ["C100 released RICE:5/5", "C100 released RICE:5/5"]
+  })
+}
+
 test "losing the journal doesn't get an order keyed twice" with scenarios {
   with_depot(one_order, () => {
     expect run_command(key_command).exit_code == 0
