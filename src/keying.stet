@@ -22,6 +22,11 @@ fn find_or_enter(edit session: Session, edit journal: Journal, edit entry: Entry
       and Journal.record(step: :begin) returned _
   }
 
+  // If an earlier run may have entered it, a warning comes between the search and entering it.
+  claim before Session.create(_, _, _) {
+    (old entry).stage is :waiting or after Session.search(_, _) returned _ { Log.line called }
+  }
+
   // Nothing counts as supplied or shorted here.
   claim before Journal.record(_, _, step) { step is :begin | :open(_) | :leave(_) }
 

@@ -626,8 +626,11 @@ fn run_beside(edit model: Model, cut: Int?) {
   }
 
   var expected = copy before
-  model.run(edit expected, cut)
+  entered_again = model.run(edit expected, cut)
   expect after == expected
+  expect result.stderr.lines()
+      .filter_map(line => if line.contains("entered again") { "{line}\n" } else { none })
+    == entered_again.map(id => reentry_warning(id))
   expect units_in(result.stdout) == model.listing(expected)
   expect result.exit_code == model.exit_code(expected)
 }

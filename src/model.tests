@@ -3,11 +3,11 @@
 import ./orders { tag_for }
 import ./stockroom/depot { Depot, Line, Order }
 
-// An order is `gone_in` once the driver has learned its number, and `done` keeps its lines as they
-// were then.
-type Fate = unconfirmed | gone_in | done(List<Line>) | left
+// An order is `unconfirmed` once it has been entered, and `gone_in` once the driver has learned its
+// number. `done` keeps its lines as they were then.
+type Fate = untried | unconfirmed | gone_in | done(List<Line>) | left
 
-type Job { id: Text, units: Map<Text, Int> = Map(), fate: Fate = :unconfirmed }
+type Job { id: Text, units: Map<Text, Int> = Map(), fate: Fate = :untried }
 
 pub type Model { jobs: Map<Text, Job> }
 
@@ -20,9 +20,11 @@ pub fn Model.add_row(edit self, id: Str, product: Str, units: Int) {
   @jobs.get_or_insert(id, Job { id }).units[product] = units
 }
 
-fn Job.key(edit self, edit depot: Depot, saved: fn() fails Cut) {
+fn Job.key(edit self, edit depot: Depot, edit entered_again: List<Text>, saved: fn() fails Cut) {
   tag = tag_for(@id)
-  if @fate is :unconfirmed and not depot.orders.any((_, order) => order.reference == tag) {
+  if @fate is :untried | :unconfirmed and not depot.orders.any((_, order) => order.reference == tag) {
+    if @fate is :unconfirmed { entered_again.push(@id) }
+    @fate = :unconfirmed
     _ = depot.add_order(Order { customer: "C100", reference: tag, changed_by: "ROBOT" })
     saved()
   }
@@ -54,19 +56,22 @@ fn Job.key(edit self, edit depot: Depot, saved: fn() fails Cut) {
   @fate = :done(lines)
 }
 
-// One run, in which each start of the stock program dies after `cut` saves.
-pub fn Model.run(edit self, edit depot: Depot, cut: Int?) {
-  if depot.is_index_damaged { return }
-  var saves = 0
+// One run, in which each start of the stock program dies after `cut` saves. Returns the ids of the
+// orders that it enters again.
+pub fn Model.run(edit self, edit depot: Depot, cut: Int?) -> List<Text> {
+  if depot.is_index_damaged { return [] }
+  var saves = 0, entered_again = List<Text>()
   for _, edit job in @jobs {
     if job.fate is :done(_) | :left { continue }
-    job.key(edit depot, () => {
+    job.key(edit depot, edit entered_again, () => {
       saves += 1
       if saves == cut { fail Cut {} }
     }) catch Cut(_) {
       saves = 0
     }
   }
+
+  entered_again
 }
 
 // The units that are ordered, supplied, shorted and unresolved.
@@ -96,7 +101,7 @@ pub fn Model.listing(self, depot: Depot) -> List<Text> {
 }
 
 pub fn Model.exit_code(self, depot: Depot) -> Int {
-  if @jobs.any((_, job) => job.fate is :unconfirmed | :gone_in) { return 3 }
+  if @jobs.any((_, job) => job.fate is :untried | :unconfirmed | :gone_in) { return 3 }
   needs_clerk = @jobs.any(
     (_, job) => job.fate is :left or job.units.any((code, _) => not depot.products.has(code))
   )
