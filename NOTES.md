@@ -10,11 +10,6 @@
    Over telnet or ssh, neither that nor the end of an old session would be in the driver's hands.
 3. **Should a part pack be rounded up?** It isn't. 30 units in packs of 12 are keyed as 2 packs, and
    the other 6 units are shorted.
-4. **Can clerks be told to leave tags alone?** The tag is the only trace of an order whose number
-   never reached the journal. If a clerk overwrites it on such an order, the search shows that the
-   order is absent, and it's entered again with no warning. If the clerk also filled and released
-   the first, **the customer gets the goods twice.** The alternative is to leave every order that was
-   begun and can't be found for a clerk.
 5. **Should `key` go on listing an order that's left for a clerk?** Today it stops once a run has
    printed that, unless the order is in the run's file. It can't tell whether anyone read the
    listing, or dealt with the order. `report` always names it.
@@ -54,6 +49,9 @@
   some of its lines went in. An order that's left for a clerk is never touched again.
 - An order is also left for a clerk if its customer is unknown, if it differs from the journal, if it
   went in and can't be found, if several orders have its tag, or if it was keyed with another journal.
+- If an earlier run began an order, never learned its number, and a search now shows it absent, it's
+  entered again. Just before that, a warning on standard error gives its id and customer, since a
+  clerk may have overwritten its tag. The warning doesn't change the listing or the exit code.
 - A search has failed if its page has anything on it but the list, blank lines and the menu.
 - A partial order that was keyed under another operator name counts as edited by someone else.
 - Any other trouble, such as a failed search, a hang or an order that's in use, leaves that order

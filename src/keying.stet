@@ -9,6 +9,13 @@ import ./progress { Answer, Entry }
 import ./recovery { compare, final_status, plan }
 import ./screen { Program, Trouble }
 
+// The first try may have gone in, and had its tag overwritten by a clerk. No search can see that.
+fn warn_of_reentry(order: Order) {
+  Log.line(
+    "keyonce: order {order.id} for {order.customer} is being entered again, since an earlier run began it and its tag can't be found. Check that it isn't there under another reference."
+  )
+}
+
 // Returns the order's number, or none if it has been left for a clerk.
 fn find_or_enter(edit session: Session, edit journal: Journal, edit entry: Entry) -> Int? {
   // An order is entered at most once, only when a search for its tag has just found nothing, and
@@ -41,7 +48,9 @@ fn find_or_enter(edit session: Session, edit journal: Journal, edit entry: Entry
       return none
     }
     :enter => {
+      was_begun = entry.stage is :begun
       journal.record(edit entry, :begin)
+      if was_begun { warn_of_reentry(entry.order) }
       session.create(entry.order.customer, tag) else {
         journal.record(edit entry, :leave(:unknown_customer))
         return none

@@ -67,3 +67,14 @@ test "an order whose release wasn't confirmed stays pending" {
   expect entry == entry_after(steps()[..4])
   expect typed() == "2,TAG,3,1001,R,Y," and Log.lines.size == 1
 }
+
+test "an order gets a warning as it's entered, only if an earlier run had begun it" {
+  (tag, was_begun) = (order().tag(), each(false, true))
+  absent: List<Text> = ["REFERENCE>", "ORDERS WITH REFERENCE {tag}\n0 FOUND\nOPTION>"]
+  _ = resume(if was_begun { steps()[..1] } else { steps()[..0] }, absent + ["CUSTOMER>"])
+
+  // The script stops short of confirming it, so the warning didn't wait for that.
+  expect typed() == "2,TAG,1,C1,"
+  expect Log.lines.count(line => line.contains("order F1 for C1 is being entered again"))
+    == if was_begun { 1 } else { 0 }
+}

@@ -22,7 +22,8 @@ pub fn Model.add_row(edit self, id: Str, product: Str, units: Int) {
 
 fn Job.key(edit self, edit depot: Depot, edit entered_again: List<Text>, saved: fn() fails Cut) {
   tag = tag_for(@id)
-  if @fate is :untried | :unconfirmed and not depot.orders.any((_, order) => order.reference == tag) {
+  if @fate is :untried | :unconfirmed
+      and not depot.orders.any((_, order) => order.reference == tag) {
     if @fate is :unconfirmed { entered_again.push(@id) }
     @fate = :unconfirmed
     _ = depot.add_order(Order { customer: "C100", reference: tag, changed_by: "ROBOT" })
