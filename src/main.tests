@@ -441,6 +441,30 @@ test "a run waits 5 s for another, and then stops without keying anything" with 
   })
 }
 
+fn key_with(journal_folder: Str) -> Text {
+  key_command.replace("--journal j", "--journal {journal_folder}")
+}
+
+const program_in_use: Text = "keyonce: another run is using the stock program\n"
+
+test "a run with another journal waits 5 s too, and then stops without keying anything"
+    with scenarios {
+  with_depot(one_order, () => {
+    Exec.register_once("stockroom", exec.Script { steps: [:sleep(1h)] })
+    stuck = start_command(key_command)
+    wait(1s)
+
+    started = Clock.monotonic()
+    expect run_command(key_with("k")) == CommandResult { exit_code: 2, stderr: program_in_use }
+    expect 5s <= Clock.monotonic() - started < 5.5s
+    expect keyed() == [] and read_file("k/orders.journal") is none
+
+    if each(false, true) { power_loss() } else { stuck.signal(:kill) }
+    expect run_command(key_with("k")).exit_code == 0
+    expect keyed() == one_order_keyed
+  })
+}
+
 test "a clerk's edit that races with a restart is never written over" with scenarios {
   with_depot(one_order, () => {
     cut_after(2)
