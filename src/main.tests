@@ -445,6 +445,7 @@ fn key_with(journal_folder: Str) -> Text {
   key_command.replace("--journal j", "--journal {journal_folder}")
 }
 
+const journal_in_use: Text = "keyonce: another run is using the journal\n"
 const program_in_use: Text = "keyonce: another run is using the stock program\n"
 
 test "a run with another journal waits 5 s too, and then stops without keying anything"
@@ -462,6 +463,38 @@ test "a run with another journal waits 5 s too, and then stops without keying an
     if each(false, true) { power_loss() } else { stuck.signal(:kill) }
     expect run_command(key_with("k")).exit_code == 0
     expect keyed() == one_order_keyed
+  })
+}
+
+// The stand-in, which leaves a mark if it's started while another is running.
+fn lone_stockroom() -> u8 {
+  _running = io.lock("running", 0s) catch _ {
+    io.save("overlapped", "") catch _ {}
+    return 1
+  }
+
+  stockroom.main()
+}
+
+test "whatever their journals, runs never have the stock program at the same time" with scenarios {
+  journals = ["j", each("j", "k"), each("k", "l")]
+  files: List<(Str, [u8])> = [("d/depot.json", demo_depot), ("orders.csv", one_order)]
+  scenarios.run(main, autostart: false, files: files, other_programs: _ => lone_stockroom(), () => {
+    results =
+      simulate(only: [], () => tasks.map_index(3, at => run_command(key_with(journals[at]))))
+    expect read_file("overlapped") is none and keyed() == one_order_keyed
+
+    // One journal's runs key the order, and the others that get a turn leave it for a clerk.
+    winner = results.find_where(result => result.exit_code == 0) else panic("one of them keyed it")
+    for at, result in results {
+      if result.exit_code == 2 {
+        expect result.stdout == "" and [journal_in_use, program_in_use].has(result.stderr)
+      } else if journals[at] == journals[winner] {
+        expect result.exit_code == 0
+      } else {
+        expect result.exit_code == 1 and result.stdout.count("wasn't keyed with this journal") == 2
+      }
+    }
   })
 }
 
