@@ -13,9 +13,6 @@
 5. **Should `key` go on listing an order that's left for a clerk?** Today it stops once a run has
    printed that, unless the order is in the run's file. It can't tell whether anyone read the
    listing, or dealt with the order. `report` always names it.
-8. **Can the journal's place be fixed when the driver is installed?** Nothing checks that there's
-   just one, or that it's on the stock program's file system. Two runs at once with different
-   journals can each enter the same order.
 10. **How should a clerk take over an order that stays pending?** One whose screen can never be read,
     as after a clerk's name with a cursor key in it, isn't touched, but every run exits with 3.
 
@@ -31,6 +28,7 @@
 6. **What's listed as supplied really went in.**
 7. **An order is keyed with just the units that one row gives for each product.**
 8. **Nothing is dropped from the journal without a warning.**
+9. **Two runs never key into the same stock program at once.**
 
 ## Other rules
 - Ids, codes and the operator's name are put in capitals. Each is 1 to 20 letters, digits or
@@ -58,8 +56,11 @@
   pending until the next run. The stock program is started again for the next order.
 - `key` lists its file's orders, and any others whose outcome no `key` has printed yet. Those count
   toward its exit code.
-- A run waits up to 5 s for another to let go of the journal. A run holds it until its listing has
-  been written, so a long one that waits in a pager keeps other runs out.
+- A run waits up to 5 s in all for others to let go of its journal and its stock program. It then
+  stops, says which is in use, and has journaled and keyed nothing. A run holds both until its
+  listing has been written, so a long one that waits in a pager keeps other runs out.
+- A run that was killed or lost power keeps nobody out once its stock program has gone. `report`
+  never waits.
 - A torn or damaged end of the journal is dropped, with a warning on standard error that gives its
   size. The warning doesn't change the exit code. `report` leaves the file as it is, and `key` warns
   before it cuts the end off. Since `report` never waits, it could also take a record that a run is

@@ -2,8 +2,9 @@ stet 55 sha384:26ddffcae810c9e652173bd82c143449b901fbec22662ef3d37be99e9c436ea6b
 
 // All that this program may access. If its code needs more, stet check says what to add.
 limits src/main.stet
-  may read args
-  may edit $--journal
+  // Finding the stock program's file means looking in any folder of PATH.
+  may read anything
+  may edit $--journal, /tmp/keyonce-*
   may run $--run *
   only src/main may use exec.any_program
 

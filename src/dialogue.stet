@@ -4,10 +4,10 @@
 //
 // Each pub function claims all that it may type, and at which prompts. It begins at a menu, with a
 // key that confirms nothing. src/main.stet claims that no other code types.
-import io
 import ./orders { Code, Units }
 import ./screen { Page, Program, Screen, Trouble }
 import ./stock { Line, Sheet, Status }
+import ./turn { Turn }
 
 // `page` is what the program shows now. It's none if the last answer got no prompt.
 pub type Session { screen: Screen, page: Page? = none }
@@ -61,7 +61,7 @@ fn Session.confirm(edit self, answer: Str, summary: Str, next_prompt: Str) -> Pa
   @step("Y", next_prompt)
 }
 
-pub fn Session.sign_on(program: Program, lock: io.File, operator: Code) -> Session {
+pub fn Session.sign_on(program: Program, turn: Turn, operator: Code) -> Session {
   claim before Screen.enter(_, answer) {
     is_first()
       and answer == operator
@@ -69,7 +69,7 @@ pub fn Session.sign_on(program: Program, lock: io.File, operator: Code) -> Sessi
       and page.prompt == "OPERATOR"
   }
 
-  var session = Session { screen: Screen.start(program, lock) }
+  var session = Session { screen: Screen.start(program, turn) }
   _ = expect_prompt(session.screen.first_page(), "OPERATOR")
   _ = session.step(operator, "OPTION")
   session

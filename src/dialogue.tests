@@ -1,13 +1,13 @@
 import exec { FakeExec, FakeStreams, Scripts }
 import system { FakeDisk }
-import ./scripted { after_sign_on, answers_in, lock, program }
+import ./scripted { after_sign_on, answers_in, our_turn, program }
 
 with Exec, Scripts = FakeExec.new(), Net = FakeStreams.new()
 with Fs, Disk, FileInfo, FileControl = FakeDisk.new()
 
 fn signed_on(pages: [Text]) -> Session {
   Exec.register("stock", after_sign_on(pages))
-  Session.sign_on(program(), lock(), "ROBOT")
+  Session.sign_on(program(), our_turn(), "ROBOT")
 }
 
 fn typed() -> Text { answers_in(Exec.stdin_of(0)) }

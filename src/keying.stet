@@ -1,6 +1,5 @@
 // Keys orders. A new order and one that a power cut interrupted take the same path: search for the
 // tag, enter the order if it's absent, compare it with the journal, and add what's missing.
-import io
 import system
 import ./dialogue { Session }
 import ./journal { Entries, Journal }
@@ -8,6 +7,7 @@ import ./orders { Code, Item, Order }
 import ./progress { Answer, Entry }
 import ./recovery { compare, final_status, plan }
 import ./screen { Program, Trouble }
+import ./turn { Turn }
 
 // The first try may have gone in, and had its tag overwritten by a clerk. No search can see that.
 fn warn_of_reentry(order: Order) {
@@ -200,7 +200,7 @@ pub fn key_all(
   edit journal: Journal,
   edit entries: Entries,
   program: Program,
-  lock: io.File,
+  turn: Turn,
   operator: Code,
 ) {
   // An order that's finished, or left for a clerk, is never touched again.
@@ -223,7 +223,7 @@ pub fn key_all(
   var signed_on: Session? = none
   for _, edit entry in entries {
     if entry.is_settled() { continue }
-    var session = signed_on.take() else (Session.sign_on(program, lock, operator) catch trouble {
+    var session = signed_on.take() else (Session.sign_on(program, turn, operator) catch trouble {
       return warn("can't sign on", trouble)
     })
 

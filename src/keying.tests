@@ -1,10 +1,11 @@
 // These tests key the sample order into a scripted program, which does what the stand-in never
 // would.
 import exec { FakeExec, FakeStreams, Scripts }
+import io
 import system { FakeDisk, FakeLog }
 import ./progress { Step, Tally }
 import ./samples { entry_after, order, steps }
-import ./scripted { after_sign_on, answers_in, lock, program }
+import ./scripted { after_sign_on, answers_in, our_turn, program }
 
 with Exec, Scripts = FakeExec.new(), Net = FakeStreams.new(), Log = FakeLog.new()
 with Fs, Disk, FileInfo, FileControl = FakeDisk.new()
@@ -19,7 +20,7 @@ fn resume(taken: [Step], pages: [Text]) -> Entry {
   }
 
   Exec.register("stock", after_sign_on(pages))
-  key_all(edit writer, edit entries, program(), lock(), "ROBOT")
+  key_all(edit writer, edit entries, program(), our_turn(), "ROBOT")
   journal.read("j").values()[0]
 }
 

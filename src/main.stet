@@ -11,6 +11,7 @@ import ./orders { Code, Order }
 import ./progress { Entry }
 import ./report
 import ./screen { Program }
+import ./turn
 
 // The stock program is only changed by way of the functions whose claims say when it may be.
 claim never uses dialogue.Session.create except [keying.find_or_enter]
@@ -86,9 +87,6 @@ Refused is Shown {
 // The other exit codes are in `report.Standing`.
 const failed: u8 = 2
 
-// Long enough for a killed run's stock program to be gone.
-const lock_wait = 5s
-
 fn print_report(entries: [Entry]) -> u8 {
   claim if succeeds { io.write_stdout(report.text(entries)) returned _ }
 
@@ -99,18 +97,6 @@ fn print_report(entries: [Entry]) -> u8 {
 fn read_orders(file: cli.File) -> List<Order> {
   text = io.read_text(file.path())
   orders.parse(text) catch e { fail Refused { why: "{file.text()}: {e}" } }
-}
-
-fn take_lock(folder: Path) -> io.File {
-  claim if succeeds { io.File.lock returned _ }
-
-  io.make_folders(folder)
-  lock = io.open_to_write("{folder}/lock")
-  lock.lock(lock_wait) catch io.Error { reason: :busy, .. } {
-    fail Refused { why: "another run is using the journal" }
-  }
-
-  lock
 }
 
 fn tags_to_list(entries: Entries, batch: [Order]) -> Set<Text> {
@@ -132,8 +118,10 @@ fn tags_to_list(entries: Entries, batch: [Order]) -> Set<Text> {
 
 // Keys and lists the batch, and any other order whose outcome no run has listed yet. Returns the
 // exit code.
-fn key(folder: Path, batch: [Order], program: Program, operator: Code) -> u8 {
-  claim before journal.open(opened) { opened == folder and take_lock(folder) returned _ }
+fn key(folder: Path, batch: [Order], program: Program, program_id: Str, operator: Code) -> u8 {
+  claim before journal.open(opened) {
+    opened == folder and turn.wait_for(folder, program_id) returned _
+  }
 
   // The batch is journaled, and what to list is chosen, before anything is keyed.
   claim before tags_to_list(_, asked) {
@@ -158,12 +146,12 @@ fn key(folder: Path, batch: [Order], program: Program, operator: Code) -> u8 {
   // If the power fails or the output is lost, the next run lists the orders.
   claim before journal.Journal.record_listing(_, printed) { print_report(printed) returned _ }
 
-  lock = take_lock(folder)
+  our_turn = turn.wait_for(folder, program_id)
   var (writer, entries) = journal.open(folder)
   writer.accept(edit entries, batch)
 
   listed = tags_to_list(entries, batch)
-  keying.key_all(edit writer, edit entries, program, lock, operator)
+  keying.key_all(edit writer, edit entries, program, our_turn, operator)
 
   listing = entries.filter_map((tag, entry) => if listed.has(tag) { entry } else { none })
   exit_code = print_report(listing)
@@ -179,7 +167,7 @@ fn run(options: Options) -> u8 {
       operator = Code.of(how.operator.upper_ascii())
         else fail Refused { why: "--operator must be {orders.code_rule}" }
       program = Program { command: exec.any_program(how.run.setting(), args), timeout: how.timeout }
-      key(folder, read_orders(file), program, operator)
+      key(folder, read_orders(file), program, turn.identify(how.run.setting()), operator)
     }
   }
 }

@@ -411,14 +411,16 @@ test "whatever fails, and whichever file comes next, some run lists how each ord
   })
 }
 
+const journal_in_use: Text = "keyonce: another run is using the journal\n"
+const program_in_use: Text = "keyonce: another run is using the stock program\n"
+
 test "several runs at once key each order once" with scenarios {
   with_depot(one_order, () => {
     results = simulate(only: [], () => tasks.map_index(3, _ => run_command(key_command)))
     expect keyed() == one_order_keyed
     for result in results {
       expect result.exit_code == 0
-        or result
-          == CommandResult { exit_code: 2, stderr: "keyonce: another run is using the journal\n" }
+        or result == CommandResult { exit_code: 2, stderr: journal_in_use }
     }
   })
 }
@@ -429,8 +431,7 @@ test "a run waits 5 s for another, and then stops without keying anything" with 
     stuck = start_command(key_command)
     wait(1s)
 
-    expect run_command(key_command)
-      == CommandResult { exit_code: 2, stderr: "keyonce: another run is using the journal\n" }
+    expect run_command(key_command) == CommandResult { exit_code: 2, stderr: journal_in_use }
     expect keyed() == []
 
     patient = start_command(key_command)
@@ -444,9 +445,6 @@ test "a run waits 5 s for another, and then stops without keying anything" with 
 fn key_with(journal_folder: Str) -> Text {
   key_command.replace("--journal j", "--journal {journal_folder}")
 }
-
-const journal_in_use: Text = "keyonce: another run is using the journal\n"
-const program_in_use: Text = "keyonce: another run is using the stock program\n"
 
 test "a run with another journal waits 5 s too, and then stops without keying anything"
     with scenarios {
@@ -463,6 +461,24 @@ test "a run with another journal waits 5 s too, and then stops without keying an
     if each(false, true) { power_loss() } else { stuck.signal(:kill) }
     expect run_command(key_with("k")).exit_code == 0
     expect keyed() == one_order_keyed
+  })
+}
+
+test "the 5 s cover both waits, and report never waits" with scenarios {
+  with_depot(one_order, () => {
+    Exec.register_once("stockroom", exec.Script { steps: [:sleep(1h)] })
+    _stuck = start_command(key_command)
+    wait(1s)
+
+    // This one holds the other journal for its own 5 s.
+    _waiting = start_command(key_with("k"))
+    wait(2s)
+
+    started = Clock.monotonic()
+    expect run_command("report --journal j").exit_code == 3
+    expect Clock.monotonic() - started < 0.5s
+    expect run_command(key_with("k")) == CommandResult { exit_code: 2, stderr: program_in_use }
+    expect 5s <= Clock.monotonic() - started < 5.5s
   })
 }
 

@@ -1,10 +1,10 @@
 // Runs a program on a pseudo-terminal, types at it, and reads what it shows.
 import exec
-import io
 import net
 import system
 import tasks
 import extra/tui
+import ./turn { Turn }
 
 const columns = 80
 const rows = 24
@@ -30,11 +30,13 @@ pub type Screen {
   timeout: Duration,
 }
 
-// The program is killed if the driver is. `lock` stays locked until it and all that it started have
+// The program is killed if the driver is. The turn lasts until it and all that it started have
 // gone, so keys that they hadn't read yet can't take effect after the next run's search.
-pub fn Screen.start(program: Program, lock: io.File) -> Screen {
-  :ok(shared_lock) = Exec.from_file(lock.handle, 0)
+pub fn Screen.start(program: Program, turn: Turn) -> Screen {
+  :ok(journal_lock) = Exec.from_file(turn.journal.handle, 0)
     else fail Trouble { why: "the journal's lock can't be passed to the stock program" }
+  :ok(program_lock) = Exec.from_file(turn.program.file, 0)
+    else fail Trouble { why: "the stock program's lock can't be passed to it" }
 
   options = exec.Start {
     input: :terminal,
@@ -44,7 +46,7 @@ pub fn Screen.start(program: Program, lock: io.File) -> Screen {
     columns,
     settings: [exec.EnvVar { name: "TERM", value: "vt100" }],
     group: :tree(0s),
-    extra_fds: [shared_lock.id()],
+    extra_fds: [journal_lock.id(), program_lock.id()],
   }
 
   child = match exec.start(program.command, options) {

@@ -1,13 +1,13 @@
 import exec { FakeExec, FakeStreams, Script, ScriptStep, Scripts }
 import system { FakeDisk }
-import ./scripted { await_enter, lock, program, show }
+import ./scripted { await_enter, our_turn, program, show }
 
 with Exec, Scripts = FakeExec.new(), Net = FakeStreams.new()
 with Fs, Disk, FileInfo, FileControl = FakeDisk.new()
 
 fn start(steps: [ScriptStep]) -> Screen {
   Exec.register("stock", Script { steps: copy steps })
-  Screen.start(program(), lock())
+  Screen.start(program(), our_turn())
 }
 
 test "a page reads the same wherever its output is split" {

@@ -2,11 +2,15 @@
 import exec { Script, ScriptStep }
 import io
 import ./screen { Program }
+import ./turn { Turn }
 
 // Register its script under the name "stock".
 pub fn program() -> Program { Program { command: exec.any_program("stock"), timeout: 30s } }
 
-pub fn lock() -> io.File { io.open_to_write("lock") }
+pub fn our_turn() -> Turn {
+  io.make_folders("/tmp")
+  turn.wait_for("j", "stock")
+}
 
 // Shows the text as a terminal would, with CR LF after each line.
 pub fn show(text: Str) -> ScriptStep { :stdout(text.replace("\n", "\r\n")) }

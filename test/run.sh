@@ -2,6 +2,9 @@
 # Runs the built driver and stand-in on a real pseudo-terminal, in an empty folder.
 set -eu
 
+# kills.sh runs beside this script, and runs of the same stock program would have to take turns.
+cp "$BIN/stockroom" stockroom
+
 mkdir depot
 echo '{"customers":["C1"],"products":{"BEANS":{"pack_size":12,"packs_in_stock":1}}}' > depot/depot.json
 printf 'order,customer,product,units\nF1,C1,BEANS,30\n' > orders.csv
@@ -42,10 +45,10 @@ kill -KILL "$driver"
 flock --wait 30 journal/lock true
 if kill -0 "$straggler" 2> /dev/null; then echo "a process outlived the lock"; exit 1; fi
 
-key 3 --run "$BIN/stockroom" -- depot --cut 2
+key 3 --run ./stockroom -- depot --cut 2
 expect_text out 'pending: may be partly keyed'
 
-key 0 --run "$BIN/stockroom" -- depot
+key 0 --run ./stockroom -- depot
 expect_text out '30        12       18           0  12 out of stock, 6 over whole packs of 12'
 expect_text depot/depot.json '"status":"released","lines":[{"product":"BEANS","pack_size":12,"packs":2,"allocated":1}]}]]'
 "$PROGRAM" report --journal journal | diff - out

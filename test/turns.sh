@@ -6,7 +6,7 @@ set -eu
 mkdir bin other depot elsewhere
 cat > bin/stock <<END
 #!/bin/sh
-if [ "\$1" = hang ]; then echo > hanging; exec sleep 120; fi
+if [ "\$1" = hang ]; then stat -L -c '%F %a' /dev/fd/4 > hanging; exec sleep 120; fi
 exec "$BIN/stockroom" "\$@"
 END
 chmod +x bin/stock
@@ -35,16 +35,19 @@ expect_kept_out() {
   [ ! -e "$1/orders.journal" ] || fail "$1 was kept out, but has a journal"
 }
 
-# While one run hangs, the others are kept out, however they name its program.
+# A run hangs. Its stock program has been given the lock, which any user can take after it.
+umask 077
 "$PROGRAM" key orders.csv --journal stuck --operator robot --timeout 2m --run bin/stock -- hang \
   > /dev/null 2>&1 &
 stuck=$!
 trap 'kill -KILL "$stuck" 2> /dev/null || true' EXIT
 for _ in $(seq 300); do
-  if [ -e hanging ]; then break; fi
+  if [ -s hanging ]; then break; fi
   sleep 0.1
 done
+[ "$(cat hanging)" = "directory 755" ] || fail "the stock program was given: $(cat hanging)"
 
+# The others are kept out, however they name its program.
 started=$(date +%s)
 key same bin/stock & waiting=$!
 key linked ./link & waiting="$waiting $!"
