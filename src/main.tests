@@ -169,6 +169,29 @@ test "a journal that's zeros from byte 100 on gets a warning from both commands"
   })
 }
 
+// As an older build wrote it, with no record of a listing.
+const old_journal = """
+  2afa1266 \{"orders":[\{"id":"F1","customer":"C100","items":[\{"product":"RICE","units":5}]}]}
+  d7df6736 \{"step":["F1","begin"]}
+  8654d3d1 \{"step":["F1",\{"open":1001}]}
+  8e4e1927 \{"step":["F1",\{"answer":\{"keyed":\{"product":"RICE","pack_size":1,"packs":5,"allocated":5}}}]}
+  0af049c7 \{"step":["F1","finish"]}
+
+  """
+
+test "an old journal still opens, and a torn end adds only the warning" with scenarios {
+  with_depot(header, () => {
+    torn = each(0, 40)
+    write_file("j/orders.journal", concat([old_journal, List.filled(torn, u8(0))]))
+    for command in ["report --journal j", key_command] {
+      result = run_command(command)
+      expect result.exit_code == 0
+      expect rows_in(result.stdout) == ["F1 C100 K32XC2TLVQV6 1001 RICE 5 5 0 0"]
+      expect result.stderr == if torn == 0 { "" } else { damage_warning(40) }
+    }
+  })
+}
+
 // The driver saves this order in four changes: its heading, each line, and its release.
 const one_order: Text = header + "F1,C100,BEANS,30\nF1,C100,RICE,5\n"
 const one_order_keyed: List<Text> = ["C100 released BEANS:2/2 RICE:5/5"]
