@@ -1,21 +1,5 @@
 # Notes
 
-## Open questions for the owner
-1. **What do the real stock program's screens say?** SPEC.md doesn't name the program, so the
-   driver is written for the made-up one in SCREENS.md. The rules below need the real one to search
-   by reference, to show who last changed an order, and to lock an order that's being amended.
-2. **Does the real program write a change to its files before it confirms it?** The driver takes it
-   that it does, on this machine, though it needn't sync them. A finished order isn't checked again.
-   So one that the program loses, or that a clerk cancels later, is still listed as supplied.
-   Over telnet or ssh, neither that nor the end of an old session would be in the driver's hands.
-3. **Should a part pack be rounded up?** It isn't. 30 units in packs of 12 are keyed as 2 packs, and
-   the other 6 units are shorted.
-5. **Should `key` go on listing an order that's left for a clerk?** Today it stops once a run has
-   printed that, unless the order is in the run's file. It can't tell whether anyone read the
-   listing, or dealt with the order. `report` always names it.
-10. **How should a clerk take over an order that stays pending?** One whose screen can never be read,
-    as after a clerk's name with a cursor key in it, isn't touched, but every run exits with 3.
-
 ## Rules that must always hold
 1. **No order goes in twice.** An order is entered only after a successful search shows that it's
    absent. A search that fails or stops partway shows nothing.
@@ -31,6 +15,12 @@
 9. **Two runs never key into the same stock program at once.**
 
 ## Other rules
+- The stock program is taken to show the screens in SCREENS.md. It has to search by reference, show
+  who last changed an order, and lock an order that's being amended.
+- It's also taken to run on this machine, and to write a change to its files before it confirms it,
+  though it needn't sync them. Nothing checks that the journal is on their file system.
+- A finished order isn't checked again. So one that the stock program loses, or that a clerk cancels
+  later, is still listed as supplied.
 - Ids, codes and the operator's name are put in capitals. Each is 1 to 20 letters, digits or
   `- _ . /`, and an order has 1 to 999,999 units of a product.
 - A file in which an order has two rows for one product is refused whole, whatever their units. The
@@ -41,6 +31,7 @@
 - A file with a bad row, or with a known id whose order has changed, is refused whole. So is one
   whose heading lacks a column, even if it's empty. A file with just the heading has no orders.
 - Orders are keyed oldest first. A shortage is final, and nothing is put on back order.
+- A part pack is rounded down. 30 units in packs of 12 are keyed as 2 packs, and 6 are shorted.
 - An unknown product is left for a clerk, and the rest of its order is released. An order in which
   no line could be keyed is canceled.
 - All of an order's units are unresolved while it's pending, or once it's left for a clerk, even if
@@ -53,9 +44,11 @@
 - A search has failed if its page has anything on it but the list, blank lines and the menu.
 - A partial order that was keyed under another operator name counts as edited by someone else.
 - Any other trouble, such as a failed search, a hang or an order that's in use, leaves that order
-  pending until the next run. The stock program is started again for the next order.
+  pending until the next run. The stock program is started again for the next order. An order whose
+  screen can never be read stays pending, and every run exits with 3.
 - `key` lists its file's orders, and any others whose outcome no `key` has printed yet. Those count
-  toward its exit code.
+  toward its exit code. So once a run has printed an order that's left for a clerk, only its own file
+  and `report` list it again.
 - A run waits up to 5 s in all for others to let go of its journal and its stock program. It then
   stops, says which is in use, and has journaled and keyed nothing. A run holds both until its
   listing has been written, so a long one that waits in a pager keeps other runs out.
