@@ -540,9 +540,10 @@ test "whatever their journals, runs never have the stock program at the same tim
 test "a clerk's edit that races with a restart is never written over" with scenarios {
   with_depot(one_order, () => {
     cut_after(2)
-    is_clerk_late = each(false, true)
+    (is_clerk_late, pause) = each((false, 0s), (false, 100ms), (true, 0s))
     results = simulate(only: [], () => tasks.map_index(2, at => {
       if at == 0 { return run_command(key_command) }
+      _ = tasks.sleep(pause)
       if is_clerk_late { expect becomes_true(10m, () => keyed()[0].contains("RICE")) }
       run_command("d", input: "ann\r3\r1001\rA\rOIL\r1\rY\rX\r9\r", program: "stockroom")
     }))
