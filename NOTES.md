@@ -13,14 +13,19 @@
 7. **An order is keyed with just the units that one row gives for each product.**
 8. **Nothing is dropped from the journal without a warning.**
 9. **Two runs never key into the same stock program at once.**
+10. **What `settle` lists as supplied was allocated in a released order for that customer,** and it
+    never counts another order's goods.
+11. **`hand-over`, `retry`, `write-off` and `settle` change nothing in the stock program.**
+12. **An order that's handed over or closed is never keyed again.**
+13. **Every `key` names all that's left for a clerk,** unless it stops with exit code 2.
 
 ## Other rules
 - The stock program is taken to show the screens in SCREENS.md. It has to search by reference, show
   who last changed an order, and lock an order that's being amended.
 - It's also taken to run on this machine, and to write a change to its files before it confirms it,
   though it needn't sync them. Nothing checks that the journal is on their file system.
-- A finished order isn't checked again. So one that the stock program loses, or that a clerk cancels
-  later, is still listed as supplied.
+- A finished or closed order isn't checked again. So one that the stock program loses, or that a
+  clerk cancels later, is still listed as supplied.
 - Ids, codes and the operator's name are put in capitals. Each is 1 to 20 letters, digits or
   `- _ . /`, and an order has 1 to 999,999 units of a product.
 - A file in which an order has two rows for one product is refused whole, whatever their units. The
@@ -34,8 +39,9 @@
 - A part pack is rounded down. 30 units in packs of 12 are keyed as 2 packs, and 6 are shorted.
 - An unknown product is left for a clerk, and the rest of its order is released. An order in which
   no line could be keyed is canceled.
-- All of an order's units are unresolved while it's pending, or once it's left for a clerk, even if
-  some of its lines went in. An order that's left for a clerk is never touched again.
+- All of an order's units are unresolved while it's pending, or left whole for a clerk, even if
+  some of its lines went in. An order that's left for a clerk isn't keyed again, unless it was left
+  for "no such customer" and is retried.
 - An order is also left for a clerk if its customer is unknown, if it differs from the journal, if it
   went in and can't be found, if several orders have its tag, or if it was keyed with another journal.
 - If an earlier run began an order, never learned its number, and a search now shows it absent, it's
@@ -46,19 +52,33 @@
 - Any other trouble, such as a failed search, a hang or an order that's in use, leaves that order
   pending until the next run. The stock program is started again for the next order. An order whose
   screen can never be read stays pending, and every run exits with 3.
-- `key` lists its file's orders, and any others whose outcome no `key` has printed yet. Those count
-  toward its exit code. So once a run has printed an order that's left for a clerk, only its own file
-  and `report` list it again.
+- `key` lists its file's orders, every order that still has clerk rows, and any others whose outcome
+  no `key` has printed yet. They all count toward its exit code. Closing an order is a new outcome,
+  but repeating the command that closed it isn't.
+- `report --open` lists pending orders too, since their units are unresolved.
+- `retry` succeeds, and changes nothing, for any order that's `pending: not keyed yet`. `hand-over`
+  refuses an order that's left for another reason. Both refuse one that's closed.
+- `--from` is numbers in decimal digits, with a comma between them and no spaces or signs. Their
+  order and leading zeros don't count, so `1001,01001` is a repeat.
+- `settle` without `--from` means the number in the NUMBER column, even for an order that's closed.
+  So it's refused for one that was settled from other numbers.
+- `settle` refuses what it can from the journal before it starts the stock program. It then reads
+  the numbers in ascending order, and stops at the first refusal or trouble, with no listing.
+- A canceled stock order that `settle` was given belongs to that order from then on, like the rest.
+- `settle` only warns of products that weren't ordered once every number has passed, just before it
+  closes the order. A line for an ordered product that isn't a clerk row counts nowhere, and gets no
+  warning.
 - A run waits up to 5 s in all for others to let go of its journal and its stock program. It then
   stops, says which is in use, and has journaled and keyed nothing. A run holds both until its
   listing has been written, so a long one that waits in a pager keeps other runs out.
 - A run that was killed or lost power keeps nobody out once its stock program has gone. `report`
   never waits.
 - A torn or damaged end of the journal is dropped, with a warning on standard error that gives its
-  size. The warning doesn't change the exit code. `report` leaves the file as it is, and `key` warns
-  before it cuts the end off. Since `report` never waits, it could also take a record that a run is
-  writing at that instant for a torn one.
+  size. The warning doesn't change the exit code. `report` leaves the file as it is. The other
+  commands warn and then cut the end off, even if they go on to refuse the order. Since `report`
+  never waits, it could also take a record that a run is writing at that instant for a torn one.
 - Damage with a record after it stops the program. The journal can then be moved aside, and each
-  unfinished file run again. The orders that already went in will be left for a clerk.
+  unfinished file run again. The orders that already went in will be left for a clerk. The new
+  journal doesn't know what was handed over or closed, so take those orders out of the files first.
 - Where the file system can't be flushed as a whole, as on FAT or before Linux 5.17, the driver warns
   and goes on.
