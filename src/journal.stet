@@ -227,11 +227,11 @@ pub fn Journal.record(edit self, edit entry: Entry, step: Step) {
   @write(:step(entry.order.id, step))
 }
 
-// Notes that these entries have been printed, so that later runs needn't list the settled ones.
+// Notes that these entries have been printed, so that later runs needn't list those that ended.
 pub fn Journal.record_listing(edit self, printed: [Entry]) {
   claim before Journal.write(_, record) {
     record is :listed(ids) and every id in ids {
-      any entry in printed { entry.order.id == id and entry.is_settled() }
+      any entry in printed { entry.order.id == id and entry.has_ended() }
     }
   }
 
@@ -239,7 +239,7 @@ pub fn Journal.record_listing(edit self, printed: [Entry]) {
 
   var ids = List<Code>()
   for entry in printed {
-    if entry.is_settled() and not entry.is_listed { ids.push(entry.order.id) }
+    if entry.has_ended() and not entry.is_listed { ids.push(entry.order.id) }
   }
 
   if ids.is_empty() { return }

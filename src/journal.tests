@@ -71,7 +71,7 @@ fn list_everything() {
   journal.record_listing(entries.values())
 }
 
-test "an order counts as listed once it's been printed as settled, and that's recorded once" {
+test "an order counts as listed once it's been printed as ended, and that's recorded once" {
   taken = each(0..=5)
   record_steps(steps()[..taken])
   list_everything()

@@ -120,7 +120,7 @@ spec fn was_found_concluded(entry: Entry) -> Bool {
     and sheet.lines == entry.lines()
 }
 
-// Opens the order, and settles it. The comparison stays true meanwhile, since it's locked.
+// Opens the order, and takes it to its end. The comparison stays true meanwhile, since it's locked.
 fn complete(
   edit session: Session,
   edit journal: Journal,
@@ -182,7 +182,7 @@ fn complete(
 }
 
 fn key_order(edit session: Session, edit journal: Journal, edit entry: Entry, operator: Code) {
-  claim if succeeds { entry.is_settled() }
+  claim if succeeds { entry.has_ended() }
   claim entry.order == (old entry).order
 
   number = find_or_enter(edit session, edit journal, edit entry) else return
@@ -194,7 +194,7 @@ fn warn(subject: Str, trouble: Trouble) {
   Log.line("keyonce: {system.unquoted_line(subject)}: {system.unquoted_line(trouble.why)}")
 }
 
-// Tries once to settle each order that isn't yet, oldest first. After trouble with one, it starts
+// Tries once to end each order that's pending, oldest first. After trouble with one, it starts
 // the stock program again for the next, and only stops if it can't sign on.
 pub fn key_all(
   edit journal: Journal,
@@ -204,7 +204,7 @@ pub fn key_all(
   operator: Code,
 ) {
   // An order that's finished, or left for a clerk, is never touched again.
-  claim before key_order(_, _, entry, _) { not entry.is_settled() }
+  claim before key_order(_, _, entry, _) { not entry.has_ended() }
 
   // The name that marks an order as the driver's own is the one that it signs on with.
   claim before Session.sign_on(_, _, name) { name == operator }
@@ -217,12 +217,12 @@ pub fn key_all(
 
   // An order only stays pending if there was trouble, which is logged.
   claim if succeeds and warn never called {
-    every _, entry in entries { entry.is_settled() }
+    every _, entry in entries { entry.has_ended() }
   }
 
   var signed_on: Session? = none
   for _, edit entry in entries {
-    if entry.is_settled() { continue }
+    if entry.has_ended() { continue }
     var session = signed_on.take() else (Session.sign_on(program, turn, operator) catch trouble {
       return warn("can't sign on", trouble)
     })

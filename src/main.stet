@@ -106,7 +106,7 @@ fn tags_to_list(entries: Entries, batch: [Order]) -> Set<Text> {
   }
 
   // No order is worked on without being listed.
-  claim every tag, entry in entries { entry.is_settled() or result.has(tag) }
+  claim every tag, entry in entries { entry.has_ended() or result.has(tag) }
 
   var tags = Set.of(batch.map(order => order.tag()))
   for tag, entry in entries {

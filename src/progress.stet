@@ -47,8 +47,8 @@ fn Answer.is_for(self, item: Item) -> Bool {
 
 pub fn Entry.new(take order: Order) -> Entry { Entry { order } }
 
-// A settled order is never looked at again.
-pub fn Entry.is_settled(self) -> Bool { @stage is :finished | :left(_) }
+// `key` doesn't look at an order that has ended.
+pub fn Entry.has_ended(self) -> Bool { @stage is :finished | :left(_) }
 
 pub fn Entry.next_item(self) -> Item? { @order.items.get(@answers.size) }
 
@@ -62,7 +62,7 @@ pub fn Entry.apply(edit self, step: Step) {
   claim @order == old @order
   claim @is_listed == old @is_listed
   claim if fails { self == old self }
-  claim if (old self).is_settled() { fails }
+  claim if (old self).has_ended() { fails }
   claim if succeeds { (@stage is :finished) == (step is :finish) }
   claim if succeeds { (@stage is :left(_)) == (step is :leave(_)) }
 
@@ -80,13 +80,13 @@ pub fn Entry.apply(edit self, step: Step) {
     :answer(answer) if @stage is :opened and @next_item() is some(item) and answer.is_for(item) =>
       @answers.push(answer)
     :finish if @stage is :opened and @next_item() is none => @stage = :finished
-    :leave(reason) if not @is_settled() => @stage = :left(reason)
+    :leave(reason) if not @has_ended() => @stage = :left(reason)
     else => fail OutOfTurn {}
   }
 }
 
 pub fn Entry.mark_listed(edit self) {
-  if not @is_settled() { fail OutOfTurn {} }
+  if not @has_ended() { fail OutOfTurn {} }
   @is_listed = true
 }
 

@@ -210,7 +210,7 @@ pub fn standing(entries: [Entry]) -> Standing {
   // It asks to be run again exactly when an order is pending.
   claim (result is :unfinished) == entries.any(entry => entry.stage is :waiting | :begun | :opened)
 
-  if entries.any(entry => not entry.is_settled()) { return :unfinished }
+  if entries.any(entry => not entry.has_ended()) { return :unfinished }
   needs_clerk = entries.any(entry => entry.stage is :left(_) or entry.answers.has(:unknown_product))
   if needs_clerk { :needs_clerk } else { :done }
 }
