@@ -102,7 +102,8 @@ fn read_orders(file: cli.File) -> List<Order> {
 fn tags_to_list(entries: Entries, batch: [Order]) -> Set<Text> {
   claim every order in batch { result.has(order.tag()) }
   claim every tag, entry in entries {
-    result.has(tag) == (not entry.is_listed or batch.any(order => order.tag() == tag))
+    result.has(tag)
+      == (not entry.is_listed or entry.needs_clerk() or batch.any(order => order.tag() == tag))
   }
 
   // No order is worked on without being listed.
@@ -110,14 +111,14 @@ fn tags_to_list(entries: Entries, batch: [Order]) -> Set<Text> {
 
   var tags = Set.of(batch.map(order => order.tag()))
   for tag, entry in entries {
-    if not entry.is_listed { _ = tags.add(tag) }
+    if not entry.is_listed or entry.needs_clerk() { _ = tags.add(tag) }
   }
 
   tags
 }
 
-// Keys and lists the batch, and any other order whose outcome no run has listed yet. Returns the
-// exit code.
+// Keys and lists the batch, and any other order whose outcome no run has listed yet. It also lists
+// all that's left for a clerk. Returns the exit code.
 fn key(folder: Path, batch: [Order], program: Program, program_id: Str, operator: Code) -> u8 {
   claim before journal.open(opened) {
     opened == folder and turn.wait_for(folder, program_id) returned _

@@ -352,22 +352,33 @@ fn ids_in(listing: Str) -> List<Text> {
     .filter_map(line => if line.starts_with("F") { copy line.cut(' ').0 } else { none })
 }
 
-test "a run lists its file's orders and the pending ones, and report lists them all"
+test "a run lists its file's orders, the pending ones and the clerk's, and report lists them all"
     with scenarios {
   with_depot(header + "F1,C100,RICE,1\nF2,C999,RICE,1\nF3,C100,RICE,1\n", () => {
     expect run_command(key_command).exit_code == 1
     write_file("orders.csv", header + "F4,C100,RICE,1\n")
     cut_after(1)
 
-    // F2 is still waiting for a clerk, but that isn't this file's business.
+    // F2 is still waiting for a clerk, so it's listed whatever the file has.
     write_file("orders.csv", header + "F5,C100,RICE,1\nF3,C100,RICE,1\n")
     result = run_command(key_command)
-    expect result.exit_code == 0 and ids_in(result.stdout) == ["F3", "F4", "F5"]
-    expect result.stdout.ends_with("RICE           3         3        0           0\n")
-    expect ids_in(run_command(key_command).stdout) == ["F3", "F5"]
+    expect result.exit_code == 1 and ids_in(result.stdout) == ["F2", "F3", "F4", "F5"]
+    expect result.stdout.ends_with("RICE           4         3        0           1\n")
+    expect ids_in(run_command(key_command).stdout) == ["F2", "F3", "F5"]
 
     everything = run_command("report --journal j")
     expect everything.exit_code == 1 and ids_in(everything.stdout) == ["F1", "F2", "F3", "F4", "F5"]
+  })
+}
+
+test "every run lists the whole of an order that has an unknown product" with scenarios {
+  with_depot(demo_orders, () => {
+    expect run_command(key_command).exit_code == 1
+    write_file("orders.csv", header)
+    for _ in 0..2 {
+      result = run_command(key_command)
+      expect result.exit_code == 1 and rows_in(result.stdout) == rows_in(demo_report)[2..]
+    }
   })
 }
 
@@ -392,7 +403,7 @@ test "a power cut before the listing doesn't hide another file's order from the 
     result = run_command(key_command)
     expect result.exit_code == 1 and ids_in(result.stdout) == ["F1", "F1", "F2"]
     expect result.stdout.count("clerk: the order went in, but its tag can't be found now") == 2
-    expect ids_in(run_command(key_command).stdout) == ["F2"]
+    expect ids_in(run_command(key_command).stdout) == ["F1", "F1", "F2"]
   })
 }
 

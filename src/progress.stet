@@ -50,6 +50,15 @@ pub fn Entry.new(take order: Order) -> Entry { Entry { order } }
 // `key` doesn't look at an order that has ended.
 pub fn Entry.has_ended(self) -> Bool { @stage is :finished | :left(_) }
 
+pub fn Entry.needs_clerk(self) -> Bool {
+  // It's true whenever there are unresolved units that no run of `key` will resolve.
+  claim if not @order.items.is_empty() {
+    result == (@has_ended() and any at in 0..@order.items.size { @tally(at).unresolved > 0 })
+  }
+
+  @stage is :left(_) or (@stage is :finished and @answers.has(:unknown_product))
+}
+
 pub fn Entry.next_item(self) -> Item? { @order.items.get(@answers.size) }
 
 // The lines that are known to have gone in.

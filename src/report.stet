@@ -211,6 +211,5 @@ pub fn standing(entries: [Entry]) -> Standing {
   claim (result is :unfinished) == entries.any(entry => entry.stage is :waiting | :begun | :opened)
 
   if entries.any(entry => not entry.has_ended()) { return :unfinished }
-  needs_clerk = entries.any(entry => entry.stage is :left(_) or entry.answers.has(:unknown_product))
-  if needs_clerk { :needs_clerk } else { :done }
+  if entries.any(entry => entry.needs_clerk()) { :needs_clerk } else { :done }
 }
