@@ -1,5 +1,5 @@
 // keyonce key ORDERS --journal FOLDER --operator NAME --run PROGRAM [-- ARG...]
-// keyonce report --journal FOLDER
+// keyonce report [--open] --journal FOLDER
 import cli
 import exec
 import io
@@ -65,12 +65,16 @@ data Options {
 type Action =
   // key a CSV file's orders, and any that are unfinished
   | key(orders: cli.File, args: List<Text>, Keying)
-  | report  // list every order in the journal
+  | report(Reporting)  // list every order in the journal
 
 data Keying {
   run: cli.Setting,        // the stock program, which is given the ARGS
   operator: Text,          // the name to sign on with, which nobody else should use
   timeout: Timeout = 30s,  // how long the stock program may take to answer
+}
+
+data Reporting {
+  open: Bool,  // list only the orders that have unresolved units
 }
 
 type Timeout = Duration where it > 0s, "must be more than 0s"
@@ -163,7 +167,10 @@ fn key(folder: Path, batch: [Order], program: Program, program_id: Str, operator
 fn run(options: Options) -> u8 {
   folder = options.journal.path()
   match options.command {
-    :report => print_report(journal.read(folder).values())
+    :report(which) => {
+      entries = journal.read(folder).values()
+      print_report(if which.open { report.open_orders(entries) } else { entries })
+    }
     :key(file, args, how) => {
       operator = Code.of(how.operator.upper_ascii())
         else fail Refused { why: "--operator must be {orders.code_rule}" }

@@ -382,6 +382,26 @@ test "every run lists the whole of an order that has an unknown product" with sc
   })
 }
 
+test "report --open lists the orders that have unresolved units, whole" with scenarios {
+  with_depot(demo_orders, () => {
+    expect run_command(key_command).exit_code == 1
+    result = run_command("report --open --journal j")
+    expect result.exit_code == 1 and rows_in(result.stdout) == rows_in(demo_report)[2..]
+    expect result.stdout.ends_with("""
+      BEANS          4         0        4           0
+      OIL           24        18        6           0
+      RICE           8         0        0           8
+      TEA           10         0        0          10
+
+      """)
+
+    write_file("orders.csv", header + "F4,C100,RICE,1\n")
+    cut_after(1)
+    later = run_command("report --open --journal j")
+    expect later.exit_code == 3 and ids_in(later.stdout) == ["F2", "F2", "F2", "F3", "F4"]
+  })
+}
+
 test "a power cut before the listing doesn't hide another file's order from the clerk"
     with scenarios {
   with_depot(one_order, () => {

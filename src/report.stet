@@ -193,6 +193,22 @@ fn product_table(entries: [Entry]) -> Text {
 
 pub fn text(entries: [Entry]) -> Text { "{order_table(entries)}\n{product_table(entries)}" }
 
+spec fn has_unresolved(entry: Entry) -> Bool {
+  any at in 0..entry.order.items.size { entry.tally(at).unresolved > 0 }
+}
+
+pub fn open_orders(entries: [Entry]) -> List<Entry> {
+  claim every entry in entries {
+    if has_unresolved(entry) { result.has(entry) }
+  }
+
+  claim every entry in result {
+    entries.has(entry) and (has_unresolved(entry) or entry.order.items.is_empty())
+  }
+
+  entries.filter(entry => not entry.has_ended() or entry.needs_clerk())
+}
+
 pub table Standing | exit_code: u8 {
   done             | 0
   needs_clerk      | 1
