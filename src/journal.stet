@@ -108,6 +108,9 @@ pub fn read(folder: Path) -> Entries {
   entries
 }
 
+// Fails as `read` does if there's no journal.
+pub fn check_exists(folder: Path) { _ = io.open(file_in(folder)) }
+
 spec fn has_flushed() -> Bool { last FileControl.sync_filesystem returned :done }
 
 spec fn cannot_flush() -> Bool { last FileControl.sync_filesystem returned :failed(:invalid) }

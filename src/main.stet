@@ -1,9 +1,11 @@
 // keyonce key ORDERS --journal FOLDER --operator NAME --run PROGRAM [-- ARG...]
 // keyonce report [--open] --journal FOLDER
+// keyonce hand-over ID --journal FOLDER
 import cli
 import exec
 import io
 import system
+import ./clerk { Request }
 import ./dialogue
 import ./journal { Entries }
 import ./keying
@@ -18,10 +20,16 @@ claim never uses dialogue.Session.create except [keying.find_or_enter]
 claim never uses dialogue.Session.add_line except [keying.complete]
 claim never uses dialogue.Session.conclude except [keying.complete]
 
-// An entry only moves on by a journaled step. Only those functions take one, and only as `key_all`
-// allows.
+// An entry only moves on by a journaled step. Only those functions take one, and keying's only as
+// `key_all` allows.
 claim never uses progress.Entry.apply except [journal.Journal.record, journal.replay]
-claim never uses journal.Journal.record except [keying.find_or_enter, keying.complete]
+
+claim never uses journal.Journal.record except [
+  keying.find_or_enter,
+  keying.complete,
+  clerk.carry_out,
+]
+
 claim never uses keying.find_or_enter except [keying.key_order]
 claim never uses keying.complete except [keying.key_order]
 claim never uses keying.key_order except [keying.key_all]
@@ -65,7 +73,8 @@ data Options {
 type Action =
   // key a CSV file's orders, and any that are unfinished
   | key(orders: cli.File, args: List<Text>, Keying)
-  | report(Reporting)  // list every order in the journal
+  | report(Reporting)    // list every order in the journal
+  | hand_over(id: Text)  // leave a pending order for a clerk
 
 data Keying {
   run: cli.Setting,        // the stock program, which is given the ARGS
@@ -164,6 +173,38 @@ fn key(folder: Path, batch: [Order], program: Program, program_id: Str, operator
   exit_code
 }
 
+fn find_entry(entries: Entries, id: Code) -> edit Entry fails Refused {
+  entries.get(orders.tag_for(id)) else fail Refused { why: "order {id} isn't in the journal" }
+}
+
+// Lists the order that a clerk's command was for. That's a success, whatever is unresolved.
+fn print_order(entry: Entry) -> u8 {
+  _ = print_report([entry])
+  0
+}
+
+fn change_order(folder: Path, id: Code, request: Request) -> u8 {
+  claim never uses programs
+  claim before journal.open(opened) {
+    opened == folder and turn.wait_for_journal(folder) returned _
+  }
+
+  claim before print_order(_) { clerk.carry_out(request: request) returned _ }
+
+  journal.check_exists(folder)
+  _our_turn = turn.wait_for_journal(folder)
+  var (writer, entries) = journal.open(folder)
+  edit entry = find_entry(edit entries, id)
+  clerk.carry_out(edit writer, edit entry, request)
+  print_order(entry)
+}
+
+fn read_code(text: Str, name: Str) -> Code {
+  Code.of(text.upper_ascii()) else fail Refused { why: "{name} must be {orders.code_rule}" }
+}
+
+fn read_id(text: Str) -> Code { read_code(text, "an order's id") }
+
 fn run(options: Options) -> u8 {
   folder = options.journal.path()
   match options.command {
@@ -172,11 +213,11 @@ fn run(options: Options) -> u8 {
       print_report(if which.open { report.open_orders(entries) } else { entries })
     }
     :key(file, args, how) => {
-      operator = Code.of(how.operator.upper_ascii())
-        else fail Refused { why: "--operator must be {orders.code_rule}" }
+      operator = read_code(how.operator, "--operator")
       program = Program { command: exec.any_program(how.run.setting(), args), timeout: how.timeout }
       key(folder, read_orders(file), program, turn.identify(how.run.setting()), operator)
     }
+    :hand_over(id) => change_order(folder, read_id(id), :hand_over)
   }
 }
 

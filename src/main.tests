@@ -605,6 +605,112 @@ test "orders wait if the stock program never lets it sign on" with scenarios {
   })
 }
 
+// Expects a clerk's command to list these rows, and to leave the stock program's records alone.
+// Repeating it after a power cut has to list them again, and change nothing.
+fn expect_done(command: Str, rows: [Text]) {
+  before = records()
+  result = run_command(command)
+  expect result.exit_code == 0 and result.stderr == "" and rows_in(result.stdout) == rows
+
+  journaled = read_file("j/orders.journal")
+  power_loss()
+  expect read_file("j/orders.journal") == journaled
+  expect run_command(command) == result
+  expect read_file("j/orders.journal") == journaled and records() == before
+}
+
+fn expect_no_change(command: Str, message: Str, exit_code: Int = 2) {
+  before = (records(), read_file("j/orders.journal"))
+  expect run_command(command) == CommandResult { exit_code, stderr: "keyonce: {message}\n" }
+  expect (records(), read_file("j/orders.journal")) == before
+}
+
+test "an order that's handed over is never keyed again, however far it had got" with scenarios {
+  with_depot(one_order, () => {
+    saves = each(0..=4)
+    if saves == 0 { Exec.register_once("stockroom", exec.Script { steps: [] }) }
+    cut_after(max(saves, 1))
+
+    order = "F1 C100 K32XC2TLVQV6 {if saves < 2 { "-" } else { "1001" }}"
+    expect_done("hand-over f1 --journal j", [
+      "{order} BEANS 30 0 0 30 clerk: handed over",
+      "{order} RICE 5 0 0 5 clerk: handed over",
+    ])
+
+    expect_left_alone(1, "clerk: handed over")
+  })
+}
+
+test "only a pending order can be handed over" with scenarios {
+  with_depot(demo_orders, () => {
+    expect run_command(key_command).exit_code == 1
+    (id, state) =
+      each(("F1", "finished"), ("F2", "finished"), ("F3", "left for a clerk (no such customer)"))
+    expect_no_change(
+      "hand-over {id} --journal j",
+      "order {id} can't be handed over, since it's {state}",
+    )
+  })
+}
+
+const clerk_commands: List<Text> = ["hand-over F1 --journal j"]
+
+test "a clerk's command needs a journal that has the order" with scenarios {
+  with_depot(header + "F2,C100,RICE,1\n", () => {
+    command = each(clerk_commands)
+    expect_no_change(command, `"j/orders.journal": no such file or folder`)
+    expect read_file("j/lock") is none
+
+    expect run_command(key_command).exit_code == 0
+    expect_no_change(command, "order F1 isn't in the journal")
+    expect_no_change(command.replace("F1", "F:1"), "an order's id must be {orders.code_rule}")
+  })
+}
+
+test "a clerk's command drops a damaged end with a warning, and stops at other damage"
+    with scenarios {
+  with_depot(header, () => {
+    command = each(clerk_commands)
+    write_file("j/orders.journal", concat([old_journal, List.filled(40, u8(0))]))
+    expect run_command(command).stderr.starts_with(damage_warning(40))
+    expect read_file("j/orders.journal") == old_journal
+
+    write_file("j/orders.journal", old_journal.replace("1001", "1002"))
+    expect_no_change(command, "the journal is damaged at line 3")
+  })
+}
+
+test "a clerk's command waits 5 s for the journal, and then stops" with scenarios {
+  with_depot(one_order, () => {
+    Exec.register_once("stockroom", exec.Script { steps: [:sleep(1h)] })
+    _stuck = start_command(key_command)
+    wait(1s)
+
+    started = Clock.monotonic()
+    expect_no_change(each(clerk_commands), "another run is using the journal")
+    expect 5s <= Clock.monotonic() - started < 5.5s
+  })
+}
+
+test "an order that's handed over as a run starts is keyed or handed over, and not both"
+    with scenarios {
+  with_depot(one_order, () => {
+    cut_after(2)
+    commands: List<Text> = [key_command, "hand-over F1 --journal j"]
+    pause = each(0s, 100ms)
+    results = simulate(only: [], () => tasks.map_index(2, at => {
+      _ = tasks.sleep(pause * at)
+      run_command(commands[at])
+    }))
+
+    if results[1].exit_code == 0 {
+      expect results[0].exit_code == 1 and keyed() == ["C100 open BEANS:2/2"]
+    } else {
+      expect results[0].exit_code == 0 and results[1].exit_code == 2 and keyed() == one_order_keyed
+    }
+  })
+}
+
 // A small world, so that orders often want the same product, and stock often runs out.
 type Small = Int where 1 <= it <= 9
 type Goods = a | b | c  // The depot has no c.

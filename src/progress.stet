@@ -11,6 +11,7 @@ pub table Reason   | description: Str {
   several          | "several orders have its tag"
   keyed_elsewhere  | "an order has its tag, but wasn't keyed with this journal"
   unknown_customer | "no such customer"
+  handed_over      | "handed over"
 }
 
 // What came of one item.

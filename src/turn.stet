@@ -37,6 +37,23 @@ fn make_lock_folder(program_id: Str) -> Path {
   folder
 }
 
+// Returns the lock, and the time at which the run has to stop waiting for any other.
+fn lock_journal(folder: Path) -> (io.File, MonotonicTime) {
+  journal = io.open_to_write("{folder}/lock")
+  deadline = Clock.monotonic() + max_wait
+  journal.lock(max_wait) catch io.Error { reason: :busy, .. } { fail InUse { what: "the journal" } }
+  (journal, deadline)
+}
+
+// This is for a command that doesn't start the stock program. Its turn lasts until the file is
+// dropped.
+pub fn wait_for_journal(folder: Path) -> io.File {
+  claim if succeeds { io.File.lock(shared: false) returned _ }
+
+  (journal, _) = lock_journal(folder)
+  journal
+}
+
 // The journal's lock always comes first, so two runs can't each hold what the other is waiting for.
 pub fn wait_for(journal_folder: Path, program_id: Str) -> Turn {
   claim if succeeds {
@@ -46,9 +63,7 @@ pub fn wait_for(journal_folder: Path, program_id: Str) -> Turn {
   }
 
   io.make_folders(journal_folder)
-  journal = io.open_to_write("{journal_folder}/lock")
-  deadline = Clock.monotonic() + max_wait
-  journal.lock(max_wait) catch io.Error { reason: :busy, .. } { fail InUse { what: "the journal" } }
+  (journal, deadline) = lock_journal(journal_folder)
 
   folder = make_lock_folder(program_id)
   time_left = max(deadline - Clock.monotonic(), 0s)

@@ -1,0 +1,43 @@
+// What a clerk can ask for that needs only the journal.
+import ./journal { Journal }
+import ./orders { Code }
+import ./progress { Entry, Step }
+
+pub type Request = | hand_over
+
+pub data WrongState { id: Code, wanted: Text, state: Text }
+
+WrongState is Shown {
+  fn text(self) -> Text { "order {@id} can't be {@wanted}, since it's {@state}" }
+}
+
+fn state_of(entry: Entry) -> Text {
+  match entry.stage {
+    :waiting | :begun | :opened => "pending"
+    :finished => "finished"
+    :left(reason) => "left for a clerk ({reason.description})"
+  }
+}
+
+pub fn wrong_state(entry: Entry, wanted: Str) -> WrongState {
+  WrongState { id: entry.order.id, wanted, state: state_of(entry) }
+}
+
+// Returns none if the order is already as the request would leave it.
+fn step_for(entry: Entry, request: Request) -> Step? {
+  match request {
+    :hand_over => {
+      if entry.stage is :left(:handed_over) { return none }
+      if entry.has_ended() { fail wrong_state(entry, "handed over") }
+      :leave(:handed_over)
+    }
+  }
+}
+
+pub fn carry_out(edit journal: Journal, edit entry: Entry, request: Request) {
+  // A change is one record, so it can't be half made, and a refusal makes none.
+  claim Journal.record.calls.size <= 1
+  claim if fails WrongState { Journal.record never called }
+
+  if step_for(entry, request) is some(step) { journal.record(edit entry, step) }
+}
