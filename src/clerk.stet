@@ -3,7 +3,7 @@ import ./journal { Journal }
 import ./orders { Code }
 import ./progress { Entry, Step }
 
-pub type Request = | hand_over
+pub type Request = hand_over | retry
 
 pub data WrongState { id: Code, wanted: Text, state: Text }
 
@@ -13,7 +13,8 @@ WrongState is Shown {
 
 fn state_of(entry: Entry) -> Text {
   match entry.stage {
-    :waiting | :begun | :opened => "pending"
+    :waiting => "pending (not keyed yet)"
+    :begun | :opened => "pending (may be partly keyed)"
     :finished => "finished"
     :left(reason) => "left for a clerk ({reason.description})"
   }
@@ -30,6 +31,11 @@ fn step_for(entry: Entry, request: Request) -> Step? {
       if entry.stage is :left(:handed_over) { return none }
       if entry.has_ended() { fail wrong_state(entry, "handed over") }
       :leave(:handed_over)
+    }
+    :retry => {
+      if entry.stage is :waiting { return none }
+      if not entry.can_retry() { fail wrong_state(entry, "retried") }
+      :retry
     }
   }
 }

@@ -1,6 +1,6 @@
 // keyonce key ORDERS --journal FOLDER --operator NAME --run PROGRAM [-- ARG...]
 // keyonce report [--open] --journal FOLDER
-// keyonce hand-over ID --journal FOLDER
+// keyonce hand-over|retry ID --journal FOLDER
 import cli
 import exec
 import io
@@ -75,6 +75,7 @@ type Action =
   | key(orders: cli.File, args: List<Text>, Keying)
   | report(Reporting)    // list every order in the journal
   | hand_over(id: Text)  // leave a pending order for a clerk
+  | retry(id: Text)      // have the next run key an order whose customer was unknown
 
 data Keying {
   run: cli.Setting,        // the stock program, which is given the ARGS
@@ -218,6 +219,7 @@ fn run(options: Options) -> u8 {
       key(folder, read_orders(file), program, turn.identify(how.run.setting()), operator)
     }
     :hand_over(id) => change_order(folder, read_id(id), :hand_over)
+    :retry(id) => change_order(folder, read_id(id), :retry)
   }
 }
 

@@ -653,7 +653,56 @@ test "only a pending order can be handed over" with scenarios {
   })
 }
 
-const clerk_commands: List<Text> = ["hand-over F1 --journal j"]
+const f3_waiting: Text = "F3 C999 KPSLOWAWMS5I - RICE 8 0 0 8 pending: not keyed yet"
+
+test "a new customer's order is retried until it goes in, once and with no warning" with scenarios {
+  with_depot(demo_orders, () => {
+    expect run_command(key_command).exit_code == 1
+    write_file("orders.csv", header)
+    for _ in 0..each(0, 2) {
+      expect_done("retry F3 --journal j", [f3_waiting])
+      too_soon = run_command(key_command)
+      expect too_soon.stderr == "" and rows_in(too_soon.stdout) == rows_in(demo_report)[2..]
+    }
+
+    change_records((edit depot) => depot.customers.push("C999"))
+    expect_done("retry F3 --journal j", [f3_waiting])
+    result = run_command(key_command)
+    expect result.exit_code == 1 and result.stderr == ""
+    expect rows_in(result.stdout)
+      == rows_in(demo_report)[2..5] + ["F3 C999 KPSLOWAWMS5I 1003 RICE 8 8 0 0"]
+    expect keyed() == demo_keyed + ["C999 released RICE:8/8"]
+  })
+}
+
+test "a retried order isn't entered if a clerk has keyed it under its tag" with scenarios {
+  with_depot(demo_orders, () => {
+    expect run_command(key_command).exit_code == 1
+    change_records((edit depot) => depot.customers.push("C999"))
+    by_hand("ann 1 C999 {orders.tag_for("F3")} Y 9")
+
+    expect_done("retry F3 --journal j", [f3_waiting])
+    expect run_command(key_command).stdout.count("wasn't keyed with this journal") == 1
+    expect keyed() == demo_keyed + ["C999 open"]
+  })
+}
+
+test "an order that may have gone in can't be retried" with scenarios {
+  with_depot(one_order, () => {
+    (retry, refusal) = ("retry F1 --journal j", "order F1 can't be retried, since it's")
+    cut_after(each(1, 2))
+    expect_no_change(retry, "{refusal} pending (may be partly keyed)")
+
+    (command, state) = each(
+      (key_command, "finished"),
+      ("hand-over F1 --journal j", "left for a clerk (handed over)"),
+    )
+    expect run_command(command).exit_code == 0
+    expect_no_change(retry, "{refusal} {state}")
+  })
+}
+
+const clerk_commands: List<Text> = ["hand-over F1 --journal j", "retry F1 --journal j"]
 
 test "a clerk's command needs a journal that has the order" with scenarios {
   with_depot(header + "F2,C100,RICE,1\n", () => {

@@ -20,7 +20,7 @@ pub type Answer = keyed(Line) | under_one_pack | unknown_product
 // An order is `begun` from just before it's first typed, and `opened` once its number is known.
 pub type Stage = waiting | begun | opened | finished | left(Reason)
 
-pub type Step = begin | open(number: Int) | answer(Answer) | finish | leave(Reason)
+pub type Step = begin | open(number: Int) | answer(Answer) | finish | leave(Reason) | retry
 
 pub Step is Json
 
@@ -37,6 +37,7 @@ pub type Entry {
   claim @answers.size <= @order.items.size
   claim every at in 0..@answers.size { @answers[at].is_for(@order.items[at]) }
   claim if @stage is :waiting | :begun { @number is none and @answers.is_empty() }
+  claim if @stage is :opened | :finished or not @answers.is_empty() { @number is not none }
   claim if @stage is :finished { @answers.size == @order.items.size }
   claim if @is_listed { @stage is :finished | :left(_) }
 
@@ -60,6 +61,8 @@ pub fn Entry.needs_clerk(self) -> Bool {
   @stage is :left(_) or (@stage is :finished and @answers.has(:unknown_product))
 }
 
+pub fn Entry.can_retry(self) -> Bool { @stage is :left(:unknown_customer) and @number is none }
+
 pub fn Entry.next_item(self) -> Item? { @order.items.get(@answers.size) }
 
 // The lines that are known to have gone in.
@@ -70,14 +73,19 @@ pub fn Entry.lines(self) -> List<Line> {
 // Fails, and changes nothing, if the step can't come next.
 pub fn Entry.apply(edit self, step: Step) {
   claim @order == old @order
-  claim @is_listed == old @is_listed
+  claim if succeeds { not @is_listed }
   claim if fails { self == old self }
-  claim if (old self).has_ended() { fails }
+  claim if (old self).has_ended() and step is not :retry { fails }
   claim if succeeds { (@stage is :finished) == (step is :finish) }
   claim if succeeds { (@stage is :left(_)) == (step is :leave(_)) }
 
   // Once an order has been seen to go in, it can't go back to a stage in which it may be entered.
-  claim if (old self).stage is not :waiting | :begun { @stage is not :waiting | :begun }
+  // Nor can one that's left for a clerk, unless that was for its customer.
+  claim if (old self).stage is not :waiting | :begun and @stage is :waiting | :begun {
+    step is :retry and (old self).stage is :left(:unknown_customer) and (old self).number is none
+  }
+
+  claim if succeeds and step is :retry { self == Entry(@order) }
   claim if succeeds and step is :answer(answer) {
     @answers == old @answers + [answer]
   } else {
@@ -91,6 +99,7 @@ pub fn Entry.apply(edit self, step: Step) {
       @answers.push(answer)
     :finish if @stage is :opened and @next_item() is none => @stage = :finished
     :leave(reason) if not @has_ended() => @stage = :left(reason)
+    :retry if @can_retry() => (@stage, @is_listed) = (:waiting, false)
     else => fail OutOfTurn {}
   }
 }

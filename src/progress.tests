@@ -33,3 +33,15 @@ test "a line has to be for the next item, in as many packs as it fills" {
   line = each(rice(), Line { ..beans(), packs: 3 }, Line { ..beans(), pack_size: 6 })
   expect entry.apply(:answer(:keyed(line))) fails OutOfTurn {}
 }
+
+test "only an order that was left for its customer, and never went in, can be retried" {
+  (taken, reason) = (each(0..5), each(Reason.all))
+  var entry = entry_after(steps()[..taken] + [:leave(reason)])
+  entry.mark_listed()
+  if reason is :unknown_customer and taken < 2 {
+    entry.apply(:retry)
+    expect entry == entry_after([])
+  } else {
+    expect entry.apply(:retry) fails OutOfTurn {}
+  }
+}
