@@ -3,7 +3,7 @@ import ./journal { Journal }
 import ./orders { Code }
 import ./progress { Entry, Step }
 
-pub type Request = hand_over | retry
+pub type Request = hand_over | retry | write_off
 
 pub data WrongState { id: Code, wanted: Text, state: Text }
 
@@ -12,6 +12,7 @@ WrongState is Shown {
 }
 
 fn state_of(entry: Entry) -> Text {
+  if entry.closing is some(closing) { return closing.description() }
   match entry.stage {
     :waiting => "pending (not keyed yet)"
     :begun | :opened => "pending (may be partly keyed)"
@@ -28,7 +29,7 @@ pub fn wrong_state(entry: Entry, wanted: Str) -> WrongState {
 fn step_for(entry: Entry, request: Request) -> Step? {
   match request {
     :hand_over => {
-      if entry.stage is :left(:handed_over) { return none }
+      if entry.stage is :left(:handed_over) and entry.closing is none { return none }
       if entry.has_ended() { fail wrong_state(entry, "handed over") }
       :leave(:handed_over)
     }
@@ -36,6 +37,11 @@ fn step_for(entry: Entry, request: Request) -> Step? {
       if entry.stage is :waiting { return none }
       if not entry.can_retry() { fail wrong_state(entry, "retried") }
       :retry
+    }
+    :write_off => {
+      if entry.closing is some(:written_off) { return none }
+      if not entry.needs_clerk() { fail wrong_state(entry, "written off") }
+      :close(:written_off)
     }
   }
 }

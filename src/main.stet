@@ -1,6 +1,6 @@
 // keyonce key ORDERS --journal FOLDER --operator NAME --run PROGRAM [-- ARG...]
 // keyonce report [--open] --journal FOLDER
-// keyonce hand-over|retry ID --journal FOLDER
+// keyonce hand-over|retry|write-off ID --journal FOLDER
 import cli
 import exec
 import io
@@ -76,6 +76,7 @@ type Action =
   | report(Reporting)    // list every order in the journal
   | hand_over(id: Text)  // leave a pending order for a clerk
   | retry(id: Text)      // have the next run key an order whose customer was unknown
+  | write_off(id: Text)  // close an order's clerk rows as shorted
 
 data Keying {
   run: cli.Setting,        // the stock program, which is given the ARGS
@@ -220,6 +221,7 @@ fn run(options: Options) -> u8 {
     }
     :hand_over(id) => change_order(folder, read_id(id), :hand_over)
     :retry(id) => change_order(folder, read_id(id), :retry)
+    :write_off(id) => change_order(folder, read_id(id), :write_off)
   }
 }
 

@@ -702,7 +702,65 @@ test "an order that may have gone in can't be retried" with scenarios {
   })
 }
 
-const clerk_commands: List<Text> = ["hand-over F1 --journal j", "retry F1 --journal j"]
+// F2's rows in the demo, with this end to the one for its unknown product.
+fn f2_rows(tea: Str) -> List<Text> {
+  rows = rows_in(demo_report)
+  [rows[2], "F2 C200 KRYW6GM2QEMQ 1002 TEA 10 {tea}", rows[4]]
+}
+
+test "once the clerk's rows are written off, nothing is open, and that's final" with scenarios {
+  with_depot(demo_orders, () => {
+    expect run_command(key_command).exit_code == 1
+    expect_done("write-off F2 --journal j", f2_rows("0 10 0 written off"))
+    expect_done("write-off F3 --journal j", ["F3 C999 KPSLOWAWMS5I - RICE 8 0 8 0 written off"])
+    expect run_command("report --open --journal j")
+      == CommandResult { exit_code: 0, stdout: report.text([]) }
+    expect run_command("report --journal j").exit_code == 0
+
+    expect_no_change("retry F3 --journal j", "order F3 can't be retried, since it's written off")
+    change_records((edit depot) => depot.customers.push("C999"))
+    expect run_command(key_command).exit_code == 0 and keyed() == demo_keyed
+  })
+}
+
+test "the next run lists a closed order once more" with scenarios {
+  with_depot(demo_orders, () => {
+    expect run_command(key_command).exit_code == 1
+    write_file("orders.csv", header)
+    expect run_command("write-off F2 --journal j").exit_code == 0
+    expect ids_in(run_command(key_command).stdout) == ["F2", "F2", "F2", "F3"]
+
+    expect run_command("write-off F2 --journal j").exit_code == 0
+    expect ids_in(run_command(key_command).stdout) == ["F3"]
+  })
+}
+
+test "an order with no clerk rows can't be written off" with scenarios {
+  with_depot(header + "F1,C100,TEA,1\nF1,C100,RICE,1\nF1,C100,OIL,6\nF2,C100,BEANS,1\n", () => {
+    cut_after(3)
+    expect_no_change(
+      "write-off F2 --journal j",
+      "order F2 can't be written off, since it's finished",
+    )
+    expect_no_change(
+      "write-off F1 --journal j",
+      "order F1 can't be written off, since it's pending (may be partly keyed)",
+    )
+
+    expect run_command("hand-over F1 --journal j").exit_code == 0
+    expect run_command("write-off F1 --journal j").stdout.count("0  written off") == 3
+    expect_no_change(
+      "hand-over F1 --journal j",
+      "order F1 can't be handed over, since it's written off",
+    )
+  })
+}
+
+const clerk_commands: List<Text> = [
+  "hand-over F1 --journal j",
+  "retry F1 --journal j",
+  "write-off F1 --journal j",
+]
 
 test "a clerk's command needs a journal that has the order" with scenarios {
   with_depot(header + "F2,C100,RICE,1\n", () => {

@@ -20,7 +20,17 @@ pub type Answer = keyed(Line) | under_one_pack | unknown_product
 // An order is `begun` from just before it's first typed, and `opened` once its number is known.
 pub type Stage = waiting | begun | opened | finished | left(Reason)
 
-pub type Step = begin | open(number: Int) | answer(Answer) | finish | leave(Reason) | retry
+// What came of the rows that were left for a clerk.
+pub type Closing = | written_off
+
+pub type Step =
+  | begin
+  | open(number: Int)
+  | answer(Answer)
+  | finish
+  | leave(Reason)
+  | retry
+  | close(Closing)
 
 pub Step is Json
 
@@ -32,6 +42,7 @@ pub type Entry {
   pub readonly stage: Stage = :waiting,
   pub readonly number: Int? = none,
   pub readonly answers: List<Answer> = [],
+  pub readonly closing: Closing? = none,
   pub readonly is_listed: Bool = false,  // A run has printed how the order ended.
 }
   claim @answers.size <= @order.items.size
@@ -39,12 +50,18 @@ pub type Entry {
   claim if @stage is :waiting | :begun { @number is none and @answers.is_empty() }
   claim if @stage is :opened | :finished or not @answers.is_empty() { @number is not none }
   claim if @stage is :finished { @answers.size == @order.items.size }
-  claim if @is_listed { @stage is :finished | :left(_) }
+  claim if @is_listed or @closing is not none { @stage is :finished | :left(_) }
 
 pub data Tally { supplied: Int = 0, shorted: Int = 0, unresolved: Int = 0 }
 
 fn Answer.is_for(self, item: Item) -> Bool {
   if self is :keyed(line) { line.is_for(item) } else { true }
+}
+
+pub fn Closing.description(self) -> Text {
+  match self {
+    :written_off => "written off"
+  }
 }
 
 pub fn Entry.new(take order: Order) -> Entry { Entry { order } }
@@ -58,10 +75,20 @@ pub fn Entry.needs_clerk(self) -> Bool {
     result == (@has_ended() and any at in 0..@order.items.size { @tally(at).unresolved > 0 })
   }
 
-  @stage is :left(_) or (@stage is :finished and @answers.has(:unknown_product))
+  @closing is none
+    and (@stage is :left(_) or (@stage is :finished and @answers.has(:unknown_product)))
 }
 
-pub fn Entry.can_retry(self) -> Bool { @stage is :left(:unknown_customer) and @number is none }
+// Whether the item at this position was left for a clerk, even if it has since been closed.
+pub fn Entry.is_clerk_row(self, at: Size) -> Bool {
+  require at < @order.items.size
+
+  @stage is :left(_) or (@stage is :finished and @answers[at] is :unknown_product)
+}
+
+pub fn Entry.can_retry(self) -> Bool {
+  @stage is :left(:unknown_customer) and @number is none and @closing is none
+}
 
 pub fn Entry.next_item(self) -> Item? { @order.items.get(@answers.size) }
 
@@ -75,9 +102,21 @@ pub fn Entry.apply(edit self, step: Step) {
   claim @order == old @order
   claim if succeeds { not @is_listed }
   claim if fails { self == old self }
-  claim if (old self).has_ended() and step is not :retry { fails }
-  claim if succeeds { (@stage is :finished) == (step is :finish) }
-  claim if succeeds { (@stage is :left(_)) == (step is :leave(_)) }
+  claim if (old self).has_ended() and step is not :retry | :close(_) { fails }
+  claim if succeeds and step is not :close(_) {
+    (@stage is :finished) == (step is :finish)
+      and (@stage is :left(_)) == (step is :leave(_))
+      and @closing is none
+  }
+
+  // Only a clerk's rows can be closed. That's final, and changes nothing else.
+  claim if (old self).closing is not none { fails }
+  claim if succeeds and step is :close(closing) {
+    (old self).needs_clerk()
+      and @closing == closing
+      and @stage == old @stage
+      and @number == old @number
+  }
 
   // Once an order has been seen to go in, it can't go back to a stage in which it may be entered.
   // Nor can one that's left for a clerk, unless that was for its customer.
@@ -100,6 +139,7 @@ pub fn Entry.apply(edit self, step: Step) {
     :finish if @stage is :opened and @next_item() is none => @stage = :finished
     :leave(reason) if not @has_ended() => @stage = :left(reason)
     :retry if @can_retry() => (@stage, @is_listed) = (:waiting, false)
+    :close(closing) if @needs_clerk() => (@closing, @is_listed) = (closing, false)
     else => fail OutOfTurn {}
   }
 }
@@ -123,9 +163,16 @@ pub fn Entry.tally(self, at: Size) -> Tally {
       0
     }
 
-  claim (result.unresolved == 0) == (@stage is :finished and @answers[at] is not :unknown_product)
+  claim (result.unresolved == 0)
+    == (@closing is not none or (@stage is :finished and @answers[at] is not :unknown_product))
 
   units = @order.items[at].units
+  if @closing is some(closing) and @is_clerk_row(at) {
+    return match closing {
+      :written_off => Tally { shorted: units }
+    }
+  }
+
   if @stage is not :finished { return Tally { unresolved: units } }
   match @answers[at] {
     :keyed(line) => {
