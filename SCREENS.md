@@ -29,6 +29,7 @@ confirmed, and sets `CHANGED BY`. Looking changes nothing.
 
     OPTION> 3
     ORDER> 1001                                     then perhaps  *** ORDER IN USE
+                                                    or  *** NO SUCH ORDER
     ORDER 1001 IS OPEN                              or RELEASED, or CANCELED
     CUSTOMER   C1
     REFERENCE  KAB34CD56EF7

@@ -295,3 +295,27 @@ pub fn Session.close(edit self) {
 
   _ = @step("X", "OPTION")
 }
+
+// Reads the order and leaves it again. Returns none if there's no such order.
+pub fn Session.look(edit self, number: Int) -> Sheet? {
+  claim before Screen.enter(_, answer) {
+    (is_first() and answer == "3")
+      or (is_at("ORDER") and answer == "{number}")
+      or (is_at("ACTION") and answer == "X")
+  }
+
+  claim if succeeds and result is some(sheet) {
+    any Screen.enter(_, typed) returned page {
+      typed == "{number}" and read_sheet(page.lines, number) == sheet
+    }
+  }
+
+  _ = @step("3", "ORDER")
+  asked = @enter("{number}")
+  if asked.prompt == "OPTION" and asked.lines.has("*** NO SUCH ORDER") { return none }
+
+  page = expect_prompt(asked, "ACTION")
+  sheet = read_sheet(page.lines, number) else fail unexpected(page)
+  _ = @step("X", "OPTION")
+  sheet
+}

@@ -202,3 +202,23 @@ test "the wrong order or action isn't confirmed" {
   expect session.conclude(7, :released) fails Trouble { .. }
   expect typed() == "R,"
 }
+
+test "looking at an order reads it and goes back to the menu" {
+  var session = signed_on(["ORDER>", sheet, "OPTION>"])
+  expect session.look(7)?.lines
+    == [Line { product: "BEANS", pack_size: 12, packs: 2, allocated: 1 }]
+  session.sign_off()
+  expect typed() == "3,7,X,9,"
+}
+
+test "an order is only missing if the stock program says so" {
+  other = each(
+    "*** ORDER IN USE\nOPTION>",
+    "OPTION>",
+    "*** NO SUCH ORDER\nACTION>",
+    sheet.replace("1 LINES", "2 LINES"),
+  )
+  var session = signed_on(["ORDER>", "*** NO SUCH ORDER\nOPTION>", "ORDER>", other])
+  expect session.look(7) is none
+  expect session.look(7) fails Trouble { .. }
+}

@@ -51,6 +51,7 @@ claim never uses screen.Screen.enter except [
   dialogue.Session.add_line,
   dialogue.Session.conclude,
   dialogue.Session.close,
+  dialogue.Session.look,
 ]
 
 claim never uses screen.Screen.enter_last except [dialogue.Session.sign_off]
