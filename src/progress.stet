@@ -20,8 +20,15 @@ pub type Answer = keyed(Line) | under_one_pack | unknown_product
 // An order is `begun` from just before it's first typed, and `opened` once its number is known.
 pub type Stage = waiting | begun | opened | finished | left(Reason)
 
-// What came of the rows that were left for a clerk.
-pub type Closing = | written_off
+// The numbers of some stock orders, ascending, so that none is counted twice.
+pub type Numbers = List<Int> where it.size > 0 and every at in 1..it.size { it[at - 1] < it[at] }
+
+// The units of a product that really went out, which may be more than were ordered.
+pub type Sent = Int where it >= 0
+
+// What came of the rows that were left for a clerk. `sent` has a count for each of the order's
+// items.
+pub type Closing = written_off | settled(numbers: Numbers, sent: List<Sent>)
 
 pub type Step =
   | begin
@@ -51,6 +58,7 @@ pub type Entry {
   claim if @stage is :opened | :finished or not @answers.is_empty() { @number is not none }
   claim if @stage is :finished { @answers.size == @order.items.size }
   claim if @is_listed or @closing is not none { @stage is :finished | :left(_) }
+  claim if @closing is some(closing) { closing.is_for(@order) }
 
 pub data Tally { supplied: Int = 0, shorted: Int = 0, unresolved: Int = 0 }
 
@@ -58,9 +66,14 @@ fn Answer.is_for(self, item: Item) -> Bool {
   if self is :keyed(line) { line.is_for(item) } else { true }
 }
 
+fn Closing.is_for(self, order: Order) -> Bool {
+  if self is :settled(_, sent) { sent.size == order.items.size } else { true }
+}
+
 pub fn Closing.description(self) -> Text {
   match self {
     :written_off => "written off"
+    :settled(numbers, _) => "settled from {numbers.map(number => "{number}").join(",")}"
   }
 }
 
@@ -139,7 +152,8 @@ pub fn Entry.apply(edit self, step: Step) {
     :finish if @stage is :opened and @next_item() is none => @stage = :finished
     :leave(reason) if not @has_ended() => @stage = :left(reason)
     :retry if @can_retry() => (@stage, @is_listed) = (:waiting, false)
-    :close(closing) if @needs_clerk() => (@closing, @is_listed) = (closing, false)
+    :close(closing) if @needs_clerk() and closing.is_for(@order) =>
+      (@closing, @is_listed) = (closing, false)
     else => fail OutOfTurn {}
   }
 }
@@ -155,13 +169,17 @@ pub fn Entry.tally(self, at: Size) -> Tally {
   claim result.supplied + result.shorted + result.unresolved == @order.items[at].units
   claim result.supplied >= 0 and result.shorted >= 0 and result.unresolved >= 0
 
-  // Nothing counts as supplied but the packs that the stock program allocated to a finished order.
+  // Nothing counts as supplied but the packs that the stock program allocated to a finished order,
+  // or what was sent for a clerk's row, up to the units ordered.
   claim result.supplied
     == if @stage is :finished and @answers[at] is :keyed(line) {
       line.allocated * line.pack_size
-    } else {
-      0
-    }
+    } else if @closing is some(:settled(_, sent))
+        and (@stage is :left(_) or @answers[at] is :unknown_product) {
+          min(sent[at], @order.items[at].units)
+        } else {
+          0
+        }
 
   claim (result.unresolved == 0)
     == (@closing is not none or (@stage is :finished and @answers[at] is not :unknown_product))
@@ -170,6 +188,10 @@ pub fn Entry.tally(self, at: Size) -> Tally {
   if @closing is some(closing) and @is_clerk_row(at) {
     return match closing {
       :written_off => Tally { shorted: units }
+      :settled(_, sent) => {
+        supplied = min(sent[at], units)
+        Tally { supplied, shorted: units - supplied }
+      }
     }
   }
 

@@ -45,3 +45,26 @@ test "only an order that was left for its customer, and never went in, can be re
     expect entry.apply(:retry) fails OutOfTurn {}
   }
 }
+
+test "a settled row is supplied up to the units ordered, and the other rows don't change" {
+  settle = Step.close(:settled([1001], [36, 4]))
+  whole = entry_after(steps()[..3] + [:leave(:edited), settle])
+  expect whole.tally(0) == Tally { supplied: 30 }
+    and whole.tally(1) == Tally { supplied: 4, shorted: 1 }
+
+  first = each(Answer.keyed(beans()), :under_one_pack)
+  finished = steps()[..2] + [:answer(first), :answer(:unknown_product), :finish]
+  partly = entry_after(finished + [settle])
+  expect partly.tally(0) == entry_after(finished).tally(0) and partly.tally(1) == whole.tally(1)
+}
+
+test "closing is final" {
+  closings: List<Step> = [:close(:written_off), :close(:settled([1001], [0, 0]))]
+  var entry = entry_after([:begin, :leave(:unknown_customer), each(closings)])
+  expect entry.apply(each(steps() + closings + [:retry, :leave(:handed_over)])) fails OutOfTurn {}
+}
+
+test "a settlement has to have a count for each item" {
+  var entry = entry_after([:leave(:several)])
+  expect entry.apply(:close(:settled([1001], [30]))) fails OutOfTurn {}
+}

@@ -147,7 +147,15 @@ fn totals_of(entries: [Entry]) -> List<Row> {
 
 // Says why the item at this position wasn't supplied in full.
 fn note(entry: Entry, at: Size) -> Text {
-  if entry.closing is some(closing) and entry.is_clerk_row(at) { return closing.description() }
+  if entry.closing is some(closing) and entry.is_clerk_row(at) {
+    units = entry.order.items[at].units
+    if closing is :settled(_, sent) and sent[at] > units {
+      return "{closing.description()}, {sent[at] - units} more than ordered"
+    }
+
+    return closing.description()
+  }
+
   match entry.stage {
     :waiting => "pending: not keyed yet"
     :begun | :opened => "pending: may be partly keyed"

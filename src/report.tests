@@ -27,3 +27,9 @@ test "shortages need no clerk, and unfinished work is reported first" {
   expect standing([shorted, for_clerk]) == :needs_clerk
   expect standing([for_clerk, entry_after(steps()[..each(0..5)])]) == :unfinished
 }
+
+test "a settled row's note has the numbers, and any excess" {
+  entry = entry_after([:leave(:several), :close(:settled([999, 1001], [31, 5]))])
+  expect note(entry, 0) == "settled from 999,1001, 1 more than ordered"
+  expect note(entry, 1) == "settled from 999,1001" and standing([entry]) == :done
+}
