@@ -190,7 +190,7 @@ fn key_order(edit session: Session, edit journal: Journal, edit entry: Entry, op
   session.close()
 }
 
-fn warn(subject: Str, trouble: Trouble) {
+pub fn warn(subject: Str, trouble: Trouble) {
   Log.line("keyonce: {system.unquoted_line(subject)}: {system.unquoted_line(trouble.why)}")
 }
 

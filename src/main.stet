@@ -1,6 +1,7 @@
 // keyonce key ORDERS --journal FOLDER --operator NAME --run PROGRAM [-- ARG...]
 // keyonce report [--open] --journal FOLDER
 // keyonce hand-over|retry|write-off ID --journal FOLDER
+// keyonce settle ID [--from NUMBERS] --journal FOLDER --operator NAME --run PROGRAM [-- ARG...]
 import cli
 import exec
 import io
@@ -10,9 +11,10 @@ import ./dialogue
 import ./journal { Entries }
 import ./keying
 import ./orders { Code, Order }
-import ./progress { Entry }
+import ./progress { Entry, Numbers }
 import ./report
-import ./screen { Program }
+import ./screen { Program, Trouble }
+import ./settling
 import ./turn
 
 // The stock program is only changed by way of the functions whose claims say when it may be.
@@ -28,6 +30,7 @@ claim never uses journal.Journal.record except [
   keying.find_or_enter,
   keying.complete,
   clerk.carry_out,
+  settling.settle,
 ]
 
 claim never uses keying.find_or_enter except [keying.key_order]
@@ -78,11 +81,17 @@ type Action =
   | hand_over(id: Text)  // leave a pending order for a clerk
   | retry(id: Text)      // have the next run key an order whose customer was unknown
   | write_off(id: Text)  // close an order's clerk rows as shorted
+  // close an order's clerk rows by reading what was really sent
+  | settle(id: Text, args: List<Text>, Keying, Sources)
 
 data Keying {
   run: cli.Setting,        // the stock program, which is given the ARGS
   operator: Text,          // the name to sign on with, which nobody else should use
   timeout: Timeout = 30s,  // how long the stock program may take to answer
+}
+
+data Sources {
+  from: Text?,  // the stock orders to read, as in 1001,1007, if not the order's own
 }
 
 data Reporting {
@@ -93,6 +102,7 @@ type Timeout = Duration where it > 0s, "must be more than 0s"
 
 Options is cli.Cli { journal as "--journal FOLDER", command as "COMMAND" }
 Keying is cli.Cli { run as "--run PROGRAM", operator as "--operator NAME" }
+Sources is cli.Cli { from as "--from NUMBERS" }
 
 data Refused { why: Text }
 
@@ -202,6 +212,51 @@ fn change_order(folder: Path, id: Code, request: Request) -> u8 {
   print_order(entry)
 }
 
+fn settle(
+  folder: Path,
+  id: Code,
+  from: Numbers?,
+  program: Program,
+  program_id: Str,
+  operator: Code,
+) -> u8 {
+  claim before journal.open(opened) {
+    opened == folder and turn.wait_for(folder, program_id) returned _
+  }
+
+  // It types nothing that could change the stock program.
+  claim never uses screen.Screen.enter except [dialogue.Session.sign_on, dialogue.Session.look]
+  claim before print_order(_) { settling.settle(from: from) returned _ }
+
+  journal.check_exists(folder)
+  our_turn = turn.wait_for(folder, program_id)
+  var (writer, entries) = journal.open(folder)
+  var entry = copy find_entry(entries, id)
+  settling.settle(
+    edit writer,
+    edit entry,
+    entries,
+    from,
+    program,
+    our_turn,
+    operator,
+  ) catch Trouble(trouble) {
+    keying.warn("order {id}", trouble)
+    return report.Standing.unfinished.exit_code
+  }
+
+  print_order(entry)
+}
+
+fn read_numbers(text: Str) -> Numbers {
+  numbers = text.split(',').map(digits => {
+    if digits.to_u64() is some(wide) and Int.of(wide) is some(number) { return number }
+    fail Refused { why: "--from must be numbers with commas between them, as in 1001,1007" }
+  })
+
+  Numbers.of(numbers.sorted()) else fail Refused { why: "--from repeats a number: {text}" }
+}
+
 fn read_code(text: Str, name: Str) -> Code {
   Code.of(text.upper_ascii()) else fail Refused { why: "{name} must be {orders.code_rule}" }
 }
@@ -223,6 +278,12 @@ fn run(options: Options) -> u8 {
     :hand_over(id) => change_order(folder, read_id(id), :hand_over)
     :retry(id) => change_order(folder, read_id(id), :retry)
     :write_off(id) => change_order(folder, read_id(id), :write_off)
+    :settle(id, args, how, sources) => {
+      operator = read_code(how.operator, "--operator")
+      from = if sources.from is some(text) { read_numbers(text) } else { none }
+      program = Program { command: exec.any_program(how.run.setting(), args), timeout: how.timeout }
+      settle(folder, read_id(id), from, program, turn.identify(how.run.setting()), operator)
+    }
   }
 }
 
