@@ -7,7 +7,7 @@ import server/scenarios {
 }
 import ./model { Model }
 import ./scripted
-import ./stockroom/depot { Depot, Product }
+import ./stockroom/depot { Depot, Line, Product, Status }
 import ./stockroom/main as stockroom
 
 const demo_depot: [u8] = embed "../demo/depot.json"
@@ -843,6 +843,158 @@ test "trouble with the stock program closes nothing" with scenarios {
     ann.type_text("X\r9\r")
     expect ann.wait_for_exit(1s) == 0
     expect_done(command, f2_rows("0 10 0 settled from 1002"))
+  })
+}
+
+// As the build before the clerk's commands wrote it. F4 is pending, and the others need a clerk.
+const unclosed_journal = """
+  fd8bea62 \{"orders":[\{"id":"F1","customer":"C100","items":[\{"product":"BEANS","units":30},\{"product":"RICE","units":5}]},\{"id":"F2","customer":"C200","items":[\{"product":"OIL","units":24},\{"product":"TEA","units":10},\{"product":"BEANS","units":4}]},\{"id":"F3","customer":"C999","items":[\{"product":"RICE","units":8}]},\{"id":"F4","customer":"C100","items":[\{"product":"RICE","units":2}]}]}
+  d7df6736 \{"step":["F1","begin"]}
+  8654d3d1 \{"step":["F1",\{"open":1001}]}
+  6a49a182 \{"step":["F1",\{"leave":"edited"}]}
+  a041b5c6 \{"step":["F2","begin"]}
+  7e67a15d \{"step":["F2",\{"open":1002}]}
+  add973de \{"step":["F2",\{"answer":\{"keyed":\{"product":"OIL","pack_size":6,"packs":4,"allocated":3}}}]}
+  ece6c107 \{"step":["F2",\{"answer":"unknown_product"}]}
+  173a28e4 \{"step":["F2",\{"answer":"under_one_pack"}]}
+  b73a2509 \{"step":["F2","finish"]}
+  3be4f9a9 \{"step":["F3","begin"]}
+  9a342ea7 \{"step":["F3",\{"leave":"unknown_customer"}]}
+  4f7c1026 \{"step":["F4","begin"]}
+  c8a77abd \{"step":["F4",\{"open":1003}]}
+  79e99b8b \{"listed":["F1","F2","F3"]}
+
+  """
+
+fn with_hand_keyed_orders(scene: fn()) {
+  with_depot(header, () => {
+    write_file("j/orders.journal", unclosed_journal)
+    rice = Line { product: "RICE", pack_size: 1, packs: 3, allocated: 3 }
+    keyed_by_hand(1001, orders.tag_for("F1"), :released, [
+      Line { product: "BEANS", pack_size: 12, packs: 3, allocated: 3 },
+      Line { ..rice, packs: 5, allocated: 2 },
+    ])
+
+    keyed_by_hand(1005, "PO 5", :open, [rice])
+    keyed_by_hand(1006, "PO 6", :canceled, [rice])
+    keyed_by_hand(1007, "PO 7", :released, [
+      Line { ..rice, packs: 1, allocated: 1 },
+      Line { product: "SALT", pack_size: 10, packs: 2, allocated: 2 },
+      Line { ..rice, packs: 2, allocated: 1 },
+    ])
+
+    scene()
+  })
+}
+
+fn keyed_by_hand(number: Int, reference: Str, status: Status, lines: [Line]) {
+  order = depot.Order { customer: "C100", reference, changed_by: "ANN", status, lines: copy lines }
+  change_records((edit depot) => depot.orders[number] = order)
+}
+
+const salt_warning: Text =
+  "keyonce: order F1 didn't ask for SALT, so a released line for it isn't counted\n"
+
+fn expect_listing(command: Str, exit_code: Int, stdout: Str, stderr: Str = "") {
+  expect run_command(command) == CommandResult { exit_code, stdout, stderr }
+}
+
+test "a clerk's round closes out an old journal" with scenarios {
+  with_hand_keyed_orders(() => {
+    expect_no_change(
+      settle_command("F1 --from 1001,1005"),
+      "stock order 1005 hasn't been released or canceled",
+    )
+
+    settled = """
+      ORDER  CUSTOMER  TAG           NUMBER  PRODUCT  ORDERED  SUPPLIED  SHORTED  UNRESOLVED  NOTE
+      F1     C100      K32XC2TLVQV6  1001    BEANS         30        30        0           0  settled from 1001,1006,1007, 6 more than ordered
+      F1     C100      K32XC2TLVQV6  1001    RICE           5         4        1           0  settled from 1001,1006,1007
+
+      PRODUCT  ORDERED  SUPPLIED  SHORTED  UNRESOLVED
+      BEANS         30        30        0           0
+      RICE           5         4        1           0
+
+      """
+    expect_listing(settle_command("f1 --from 1007,1001,1006"), 0, settled, salt_warning)
+    expect_listing(settle_command("F1 --from 1006,1007,1001"), 0, settled)
+    expect_no_change(
+      settle_command("F1"),
+      "order F1 can't be settled, since it's settled from 1001,1006,1007",
+    )
+
+    expect_listing("hand-over F4 --journal j", 0, """
+      ORDER  CUSTOMER  TAG           NUMBER  PRODUCT  ORDERED  SUPPLIED  SHORTED  UNRESOLVED  NOTE
+      F4     C100      KAFNXSE2HAGK  1003    RICE           2         0        0           2  clerk: handed over
+
+      PRODUCT  ORDERED  SUPPLIED  SHORTED  UNRESOLVED
+      RICE           2         0        0           2
+
+      """)
+
+    for number in [1007, 1006] {
+      expect_no_change(
+        settle_command("F4 --from {number}"),
+        "stock order {number} belongs to order F1",
+      )
+    }
+
+    expect_listing("write-off F2 --journal j", 0, """
+      ORDER  CUSTOMER  TAG           NUMBER  PRODUCT  ORDERED  SUPPLIED  SHORTED  UNRESOLVED  NOTE
+      F2     C200      KRYW6GM2QEMQ  1002    OIL           24        18        6           0  6 out of stock
+      F2     C200      KRYW6GM2QEMQ  1002    TEA           10         0       10           0  written off
+      F2     C200      KRYW6GM2QEMQ  1002    BEANS          4         0        4           0  less than a pack
+
+      PRODUCT  ORDERED  SUPPLIED  SHORTED  UNRESOLVED
+      BEANS          4         0        4           0
+      OIL           24        18        6           0
+      TEA           10         0       10           0
+
+      """)
+
+    expect_no_change(settle_command("F2"), "order F2 can't be settled, since it's written off")
+    expect_listing(key_command, 1, """
+      ORDER  CUSTOMER  TAG           NUMBER  PRODUCT  ORDERED  SUPPLIED  SHORTED  UNRESOLVED  NOTE
+      F1     C100      K32XC2TLVQV6  1001    BEANS         30        30        0           0  settled from 1001,1006,1007, 6 more than ordered
+      F1     C100      K32XC2TLVQV6  1001    RICE           5         4        1           0  settled from 1001,1006,1007
+      F2     C200      KRYW6GM2QEMQ  1002    OIL           24        18        6           0  6 out of stock
+      F2     C200      KRYW6GM2QEMQ  1002    TEA           10         0       10           0  written off
+      F2     C200      KRYW6GM2QEMQ  1002    BEANS          4         0        4           0  less than a pack
+      F3     C999      KPSLOWAWMS5I  -       RICE           8         0        0           8  clerk: no such customer
+      F4     C100      KAFNXSE2HAGK  1003    RICE           2         0        0           2  clerk: handed over
+
+      PRODUCT  ORDERED  SUPPLIED  SHORTED  UNRESOLVED
+      BEANS         34        30        4           0
+      OIL           24        18        6           0
+      RICE          15         4        1          10
+      TEA           10         0       10           0
+
+      """)
+
+    expect_listing("retry F3 --journal j", 0, """
+      ORDER  CUSTOMER  TAG           NUMBER  PRODUCT  ORDERED  SUPPLIED  SHORTED  UNRESOLVED  NOTE
+      F3     C999      KPSLOWAWMS5I  -       RICE           8         0        0           8  pending: not keyed yet
+
+      PRODUCT  ORDERED  SUPPLIED  SHORTED  UNRESOLVED
+      RICE           8         0        0           8
+
+      """)
+
+    Exec.register_once("stockroom", exec.Script { steps: [] })
+    expect_listing(
+      key_command,
+      3,
+      """
+        ORDER  CUSTOMER  TAG           NUMBER  PRODUCT  ORDERED  SUPPLIED  SHORTED  UNRESOLVED  NOTE
+        F3     C999      KPSLOWAWMS5I  -       RICE           8         0        0           8  pending: not keyed yet
+        F4     C100      KAFNXSE2HAGK  1003    RICE           2         0        0           2  clerk: handed over
+
+        PRODUCT  ORDERED  SUPPLIED  SHORTED  UNRESOLVED
+        RICE          10         0        0          10
+
+        """,
+      "keyonce: can't sign on: the stock program ended, and last showed \"\"\n",
+    )
   })
 }
 
