@@ -998,6 +998,63 @@ test "a clerk's round closes out an old journal" with scenarios {
   })
 }
 
+test "whatever fails, a clerk's change is made whole or not at all, and can be repeated"
+    with scenarios {
+  set_time_limit(120s)
+  with_hand_keyed_orders(() => {
+    (command, warning) = each(
+      ("hand-over F4 --journal j", ""),
+      ("retry F3 --journal j", ""),
+      ("write-off F1 --journal j", ""),
+      (settle_command("F1 --from 1001,1007"), salt_warning),
+    )
+
+    (stock, before) = (records(), run_command("report --journal j").stdout)
+    first = simulate(() => run_command(command))
+    power_loss()
+    between = run_command("report --journal j").stdout
+    second = run_command(command)
+    power_loss()
+    after = run_command("report --journal j").stdout
+
+    expect second.exit_code == 0 and after != before and records() == stock
+    expect rows_in(first.stdout + second.stdout).all(row => rows_in(after).has(row))
+    expect between == after or (between == before and first.exit_code != 0 and first.stdout == "")
+    expect (first.stderr + second.stderr).contains(warning)
+  })
+}
+
+test "of two clerks who close one order, or settle from one stock order, only one succeeds"
+    with scenarios {
+  with_hand_keyed_orders(() => {
+    expect run_command("hand-over F4 --journal j").exit_code == 0
+    commands: List<Text> = [
+      settle_command("F1 --from 1007"),
+      each(settle_command("F4 --from 1007"), "write-off F1 --journal j"),
+    ]
+
+    results = simulate(only: [], () => tasks.map_index(2, at => run_command(commands[at])))
+    expect results.map(result => result.exit_code).sorted() == [0, 2]
+    closed = rows_in(run_command("report --journal j").stdout)
+      .filter(row => row.contains("settled") or row.contains("written off"))
+    expect closed == rows_in(results[0].stdout + results[1].stdout)
+  })
+}
+
+test "only settle waits for the stock program" with scenarios {
+  with_hand_keyed_orders(() => {
+    write_file("orders.csv", one_order)
+    Exec.register_once("stockroom", exec.Script { steps: [:sleep(1h)] })
+    _stuck = start_command(key_with("k"))
+    wait(1s)
+
+    expect_no_change(settle_command("F1"), "another run is using the stock program")
+    for words in ["hand-over F4", "retry F3", "write-off F2"] {
+      expect run_command("{words} --journal j").exit_code == 0
+    }
+  })
+}
+
 const clerk_commands: List<Text> = [
   "hand-over F1 --journal j",
   "retry F1 --journal j",
