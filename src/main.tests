@@ -1276,13 +1276,18 @@ fn run_beside(edit model: Model, cut: Int?) {
   expect result.exit_code == model.exit_code(expected)
 }
 
+fn model_of(rows: [Wanted]) -> Model {
+  var model = Model()
+  for row in rows {
+    model.add_row(row.order.name.upper_ascii(), row.goods.name.upper_ascii(), row.units)
+  }
+
+  model
+}
+
 fn check_against_model(drawn: [Wanted], shelves: [Shelf], rounds: [Round]) {
   with_small_world(drawn, shelves, rows => {
-    var model = Model()
-    for row in rows {
-      model.add_row(row.order.name.upper_ascii(), row.goods.name.upper_ascii(), row.units)
-    }
-
+    var model = model_of(rows)
     for round in rounds {
       run_beside(edit model, round.cut)
       for event in round.then { bring_about(event) }
@@ -1314,4 +1319,55 @@ test "so does each amendment, after each of an order's changes" with scenarios {
   shelves = [Shelf { pack_size: 2, packs: 3 }, Shelf { pack_size: 1, packs: 9 }]
   round = Round { cut: each(1..=5), then: [:amend(each(0, 1), each(Amendment.all))] }
   check_against_model(rows, shelves, [round, Round { cut: 1, then: [:amend(0, :look)] }])
+}
+
+// One of the clerk's commands. With no numbers, `settle` is given no --from.
+type StockNumber = Int where 1001 <= it <= 1004
+type StockNumbers = List<StockNumber> where it.size <= 2
+type Errand = hand_over | retry | write_off | settle(StockNumbers)
+data Day { round: Round, has_customer: Bool, releases_all: Bool, errands: [(OrderId, Errand); 6] }
+
+fn run_errand(edit model: Model, id: Str, errand: Errand) {
+  stock = records()
+  (command, is_allowed) = match errand {
+    :hand_over => ("hand-over {id} --journal j", model.hand_over(id))
+    :retry => ("retry {id} --journal j", model.retry(id))
+    :write_off => ("write-off {id} --journal j", model.write_off(stock, id))
+    :settle(numbers) => {
+      from = numbers.map(number => "{number}").join(",")
+      words = if numbers.is_empty() { "{id}" } else { "{id} --from {from}" }
+      (settle_command(words), model.settle(stock, id, numbers.map(number => Int(number))))
+    }
+  }
+
+  result = run_command(command)
+  power_loss()
+  expect records() == stock and result.exit_code == if is_allowed { 0 } else { 2 }
+  expect units_in(run_command("report --journal j").stdout) == model.listing(stock)
+}
+
+test "the clerk's commands agree with the model too" (
+  drawn: [Wanted; 5],
+  shelves: [Shelf; 2],
+  days: [Day; 3],
+) with scenarios {
+  set_time_limit(120s)
+  with_small_world(drawn, shelves, rows => {
+    var model = model_of(rows)
+    for day in days {
+      change_records((edit depot) => depot.customers = [
+        if day.has_customer { "C100" } else { "C200" },
+      ])
+      run_beside(edit model, day.round.cut)
+      for event in day.round.then { bring_about(event) }
+      if day.releases_all {
+        by_hand("ann 1 {records().customers[0]} PHONED Y 9")
+        for number in records().orders.keys() { by_hand("ann 3 {number} A A 1 Y R Y X 9") }
+      }
+
+      for (id, errand) in day.errands { run_errand(edit model, id.name.upper_ascii(), errand) }
+    }
+
+    run_beside(edit model, none)
+  })
 }
