@@ -50,6 +50,19 @@ pub fn carry_out(edit journal: Journal, edit entry: Entry, request: Request) {
   // A change is one record, so it can't be half made, and a refusal makes none.
   claim Journal.record.calls.size <= 1
   claim if fails WrongState { Journal.record never called }
+  claim before Journal.record(_, _, step) {
+    step is :leave(:handed_over) | :retry | :close(:written_off)
+  }
+
+  // Success means that the order is as it was asked to be, and that any change was journaled.
+  claim if succeeds { entry == old entry or Journal.record returned _ }
+  claim if succeeds {
+    match request {
+      :hand_over => entry.stage is :left(:handed_over) and entry.closing is none
+      :retry => entry.stage is :waiting
+      :write_off => entry.closing is some(:written_off)
+    }
+  }
 
   if step_for(entry, request) is some(step) { journal.record(edit entry, step) }
 }

@@ -135,6 +135,11 @@ fn tags_to_list(entries: Entries, batch: [Order]) -> Set<Text> {
   // No order is worked on without being listed.
   claim every tag, entry in entries { entry.has_ended() or result.has(tag) }
 
+  // Nor is any unresolved unit left out, however often it has been listed.
+  claim every tag, entry in entries {
+    result.has(tag) or every at in 0..entry.order.items.size { entry.tally(at).unresolved == 0 }
+  }
+
   var tags = Set.of(batch.map(order => order.tag()))
   for tag, entry in entries {
     if not entry.is_listed or entry.needs_clerk() { _ = tags.add(tag) }
@@ -222,6 +227,11 @@ fn settle(
 ) -> u8 {
   claim before journal.open(opened) {
     opened == folder and turn.wait_for(folder, program_id) returned _
+  }
+
+  // Every order in the journal is there to be checked against.
+  claim before settling.settle(entries: known) {
+    any journal.open(_) returned opened { identical(opened.1, known) }
   }
 
   // It types nothing that could change the stock program.

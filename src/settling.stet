@@ -31,7 +31,17 @@ fn numbers_of(entry: Entry) -> List<Int> {
   numbers
 }
 
+spec fn is_anothers(entries: Entries, order: Order, number: Int) -> Bool {
+  any tag, other in entries {
+    tag != order.tag()
+      and (other.number == number
+        or (other.closing is some(:settled(sources, _)) and sources.has(number)))
+  }
+}
+
 fn check_numbers(entries: Entries, order: Order, numbers: [Int]) {
+  claim fails == any number in numbers { is_anothers(entries, order, number) }
+
   (our_tag, wanted) = (order.tag(), Set.of(numbers))
   for tag, other in entries {
     if tag != our_tag and numbers_of(other).first_where(held => wanted.has(held)) is some(number) {
@@ -54,24 +64,73 @@ fn check_sheet(entries: Entries, order: Order, number: Int, sheet: Sheet) {
   }
 }
 
-// Returns the lines of those stock orders that are released.
-fn read_lines(edit session: Session, entries: Entries, order: Order, numbers: [Int]) -> List<Line> {
-  var lines = List<Line>()
+spec fn was_shown(number: Int, sheet: Sheet) -> Bool {
+  any Session.look(_, asked) returned some(shown) { asked == number and shown == sheet }
+}
+
+spec fn may_count(entries: Entries, order: Order, sheet: Sheet) -> Bool {
+  sheet.status is :released | :canceled
+    and sheet.customer == order.customer
+    and every tag, _ in entries { tag == order.tag() or sheet.reference != tag }
+}
+
+fn read_sheets(
+  edit session: Session,
+  entries: Entries,
+  order: Order,
+  numbers: [Int],
+) -> List<Sheet> {
+  // Each is the stock order with that number, and is concluded, for this customer and without
+  // another order's tag.
+  claim if succeeds {
+    result.size == numbers.size and every at, sheet in result {
+      was_shown(numbers[at], sheet) and may_count(entries, order, sheet)
+    }
+  }
+
+  var sheets = List<Sheet>()
   for number in numbers {
     sheet = session.look(number) else fail Unusable { number, why: "doesn't exist" }
     check_sheet(entries, order, number, sheet)
-    if sheet.status is :released { lines.extend(sheet.lines) }
+    sheets.push(sheet)
   }
 
-  lines
+  sheets
 }
 
-fn units_sent(lines: [Line], product: Str) -> Sent {
-  lines.sum(line => if line.product == product { line.allocated * line.pack_size } else { 0 })
+fn released_lines(sheet: Sheet) -> [Line] {
+  if sheet.status is :released { sheet.lines } else { [] }
 }
 
-fn warn_of_extras(order: Order, lines: [Line]) {
-  for line in lines {
+spec fn allocated_in(sheets: [Sheet], product: Str) -> Int {
+  sheets.sum(sheet => {
+    if sheet.status is :released {
+      sheet.lines.sum(line => if line.product == product {
+        line.allocated * line.pack_size
+      } else {
+        0
+      })
+    } else {
+      0
+    }
+  })
+}
+
+fn units_sent(sheets: [Sheet], product: Str) -> Sent {
+  claim result == allocated_in(sheets, product)
+
+  var units: Sent = 0
+  for sheet in sheets {
+    for line in released_lines(sheet) {
+      if line.product == product { units += line.allocated * line.pack_size }
+    }
+  }
+
+  units
+}
+
+fn warn_of_extras(order: Order, sheet: Sheet) {
+  for line in released_lines(sheet) {
     if order.items.any(item => item.product == line.product) { continue }
     Log.line(
       "keyonce: order {order.id} didn't ask for {system.unquoted_line(line.product)}, so a released line for it isn't counted"
@@ -89,6 +148,28 @@ pub fn settle(
   turn: Turn,
   operator: Code,
 ) {
+  // A change is one record, so it can't be half made, and neither a refusal nor trouble makes one.
+  claim Journal.record.calls.size <= 1
+  claim if fails { Journal.record never returned _ }
+  claim if succeeds { entry.closing is some(:settled(_, _)) }
+  claim if succeeds { entry == old entry or Journal.record returned _ }
+  claim if (old entry).closing is not none { Session.sign_on never called }
+
+  // It counts just what was allocated in the released orders among those that were asked for, and
+  // none of them is another order's.
+  claim before Journal.record(_, _, step) {
+    order = (old entry).order
+    step is :close(:settled(numbers, sent))
+      and (from == numbers or (from is none and numbers is [own] and (old entry).number == own))
+      and (every number in numbers { not is_anothers(entries, order, number) })
+      and last read_sheets(_, known, read_for, asked) returned sheets
+      and identical(known, entries)
+      and read_for == order
+      and asked == numbers
+      and sent.size == order.items.size
+      and every at, item in order.items { sent[at] == allocated_in(sheets, item.product) }
+  }
+
   wanted = from else own_number(entry)
   if entry.closing is some(:settled(sources, _)) and wanted == sources { return }
   if not entry.needs_clerk() { fail wrong_state(entry, "settled") }
@@ -96,7 +177,7 @@ pub fn settle(
   check_numbers(entries, entry.order, numbers)
 
   var session = Session.sign_on(program, turn, operator)
-  lines = read_lines(edit session, entries, entry.order, numbers) catch e {
+  sheets = read_sheets(edit session, entries, entry.order, numbers) catch e {
     session.sign_off()
     fail e
   }
@@ -105,7 +186,7 @@ pub fn settle(
 
   // The warnings come first, since a command that's repeated after a cut may not read the lines
   // again.
-  warn_of_extras(entry.order, lines)
-  sent = entry.order.items.map(item => units_sent(lines, item.product))
+  for sheet in sheets { warn_of_extras(entry.order, sheet) }
+  sent = entry.order.items.map(item => units_sent(sheets, item.product))
   journal.record(edit entry, :close(:settled(numbers, sent)))
 }
