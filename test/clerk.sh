@@ -1,0 +1,55 @@
+#!/bin/sh
+# A clerk's round on a real terminal, with a long journal and a stock order of many screens.
+set -eu
+
+orders=${ORDERS:-20000}
+sources=${SOURCES:-50}
+lines=${LINES_EACH:-40}
+
+# The other scripts run beside this one, and runs of the same stock program would have to take turns.
+cp "$BIN/stockroom" stockroom
+
+# Runs the driver with these arguments, and checks its exit code and a piece of its listing.
+expect() {
+  expected=$1 text=$2
+  shift 2
+  code=0
+  "$PROGRAM" --journal journal "$@" > out 2> err || code=$?
+  [ "$code" = "$expected" ] || { echo "$1: exit code $code, not $expected: $(cat err)"; exit 1; }
+  tr -s ' ' < out > rows
+  grep -qF -- "$text" rows || { echo "$1: expected '$text', but got: $(head rows)"; exit 1; }
+}
+
+mkdir depot
+awk -v sources="$sources" -v lines="$lines" 'BEGIN {
+  printf "{\"customers\":[\"C1\"],\"products\":{},\"orders\":["
+  for (at = 0; at < sources; at++) {
+    printf "%s[%d,{\"customer\":\"C1\",\"reference\":\"\",\"changed_by\":\"ANN\",", at ? "," : "", 1001 + at
+    printf "\"status\":\"released\",\"lines\":["
+    for (line = 0; line < lines; line++)
+      printf "%s{\"product\":\"RICE\",\"pack_size\":999999,\"packs\":999999,\"allocated\":999999}", line ? "," : ""
+    printf "]}]"
+  }
+  print "]}"
+}' > depot/depot.json
+cp depot/depot.json before.json
+
+echo order,customer,product,units > orders.csv
+seq -f 'F%.0f,C1,RICE,999999' "$orders" >> orders.csv
+
+# With no folder the stand-in ends at once, so the orders are only journaled.
+expect 3 'pending: not keyed yet' key orders.csv --operator robot --run ./stockroom
+
+expect 0 'clerk: handed over' hand-over F1
+expect 0 'clerk: handed over' hand-over F2
+expect 0 'RICE 999999 0 999999 0 written off' write-off F2
+expect 0 'pending: not keyed yet' retry F3
+
+from=$(seq -s , 1001 $((1000 + sources)))
+excess=$((sources * lines * 999999 * 999999 - 999999))
+expect 0 "$((1000 + sources)), $excess more than ordered" \
+  settle F1 --from "$from" --operator robot --run ./stockroom -- depot
+cmp depot/depot.json before.json
+
+expect 3 "RICE $((orders * 999999)) 999999 999999 $(((orders - 2) * 999999))" report
+expect 3 "RICE $(((orders - 2) * 999999)) 0 0 $(((orders - 2) * 999999))" report --open
