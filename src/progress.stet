@@ -174,12 +174,11 @@ pub fn Entry.tally(self, at: Size) -> Tally {
   claim result.supplied
     == if @stage is :finished and @answers[at] is :keyed(line) {
       line.allocated * line.pack_size
-    } else if @closing is some(:settled(_, sent))
-        and (@stage is :left(_) or @answers[at] is :unknown_product) {
-          min(sent[at], @order.items[at].units)
-        } else {
-          0
-        }
+    } else if @stage is :left(_) or @answers.get(at) is some(:unknown_product) {
+      if @closing is some(:settled(_, sent)) { min(sent[at], @order.items[at].units) } else { 0 }
+    } else {
+      0
+    }
 
   claim (result.unresolved == 0)
     == (@closing is not none or (@stage is :finished and @answers[at] is not :unknown_product))
