@@ -1346,12 +1346,7 @@ fn run_errand(edit model: Model, id: Str, errand: Errand) {
   expect units_in(run_command("report --journal j").stdout) == model.listing(stock)
 }
 
-test "the clerk's commands agree with the model too" (
-  drawn: [Wanted; 5],
-  shelves: [Shelf; 2],
-  days: [Day; 3],
-) with scenarios {
-  set_time_limit(120s)
+fn check_days(drawn: [Wanted], shelves: [Shelf], days: [Day]) {
   with_small_world(drawn, shelves, rows => {
     var model = model_of(rows)
     for day in days {
@@ -1370,4 +1365,41 @@ test "the clerk's commands agree with the model too" (
 
     run_beside(edit model, none)
   })
+}
+
+test "the clerk's commands agree with the model too" (
+  drawn: [Wanted; 5],
+  shelves: [Shelf; 2],
+  days: [Day; 3],
+) with scenarios {
+  set_time_limit(120s)
+  check_days(drawn, shelves, days)
+}
+
+// Drawn inputs seldom settle an order from goods that were sent.
+test "so does each way of closing two orders that a clerk has finished" with scenarios {
+  rows = [Wanted { order: :f1, goods: :a, units: 5 }, Wanted { order: :f2, goods: :a, units: 9 }]
+  ways: List<Errand> = [
+    :write_off,
+    :settle([]),
+    :settle([1002]),
+    :settle([1003]),
+    :settle([1003, 1001]),
+  ]
+  (first, second) = (each(ways), each(ways))
+  day = Day {
+    round: Round { cut: each(1, 2), then: [:amend(0, :look)] },
+    has_customer: true,
+    releases_all: true,
+    errands: [
+      (:f1, :hand_over),
+      (:f2, :hand_over),
+      (:f1, first),
+      (:f2, second),
+      (:f1, second),
+      (:f2, :retry),
+    ],
+  }
+
+  check_days(rows, [Shelf { pack_size: 2, packs: 9 }, Shelf { pack_size: 1, packs: 1 }], [day])
 }

@@ -101,7 +101,8 @@ fn Job.columns(self, depot: Depot, code: Str) -> [Int; 4] {
     @closed?.lines else return [units, 0, 0, units]
   }
 
-  given = lines.filter(line => line.product == code).sum(line => line.allocated * line.pack_size)
+  sent = lines.filter(line => line.product == code).sum(line => line.allocated * line.pack_size)
+  given = if @closed is none { sent } else { min(sent, units) }
   [units, given, units - given, 0]
 }
 
