@@ -1,5 +1,12 @@
 # Notes
 
+## Open questions
+- **May a reopened order be retried?** Rule 12 says that a closed order is never keyed again, and
+  `reopen` has the clerk's commands work as they did before it was closed. Today a reopened order
+  counts as not closed, so one that's left for "no such customer" can be retried, and is then keyed.
+  If it was rightly settled from a stock order without its tag, the customer gets the goods twice,
+  just as after a `retry` before it was settled.
+
 ## Rules that must always hold
 1. **No order goes in twice.** An order is entered only after a successful search shows that it's
    absent. A search that fails or stops partway shows nothing.
@@ -16,8 +23,11 @@
 10. **What `settle` lists as supplied was allocated in a released order for that customer,** and it
     never counts another order's goods.
 11. **`hand-over`, `retry`, `write-off` and `settle` change nothing in the stock program.**
-12. **An order that's handed over or closed is never keyed again.**
+12. **An order that's handed over or closed is never keyed again.** One that's reopened is back with
+    the clerk, and isn't keyed unless it's then retried.
 13. **Every `key` names all that's left for a clerk,** unless it stops with exit code 2.
+14. **`reopen` never starts the stock program, and changes no other order.**
+15. **Only an order's latest closing counts in a listing,** and none does while it's reopened.
 
 ## Other rules
 - The stock program is taken to show the screens in SCREENS.md. It has to search by reference, show
@@ -58,13 +68,19 @@
 - `report --open` lists pending orders too, since their units are unresolved.
 - `retry` succeeds, and changes nothing, for any order that's `pending: not keyed yet`. `hand-over`
   refuses an order that's left for another reason. Both refuse one that's closed.
+- `reopen` succeeds, and changes nothing, for any order that has clerk rows, even if it was never
+  closed. It refuses one that was retried and is now pending or finished with none.
+- A closing that's reopened before the next `key` is never listed by one.
 - `--from` is numbers in decimal digits, with a comma between them and no spaces or signs. Their
   order and leading zeros don't count, so `1001,01001` is a repeat.
 - `settle` without `--from` means the number in the NUMBER column, even for an order that's closed.
   So it's refused for one that was settled from other numbers.
 - `settle` refuses what it can from the journal before it starts the stock program. It then reads
   the numbers in ascending order, and stops at the first refusal or trouble, with no listing.
-- A canceled stock order that `settle` was given belongs to that order from then on, like the rest.
+- A canceled stock order that `settle` was given belongs to that order until it's reopened, like the
+  rest.
+- A reopened order keeps the stock order in its NUMBER column, and any that has its tag, even if it
+  was settled from them. By rule 10, no other order can be settled from those.
 - `settle` only warns of products that weren't ordered once every number has passed, just before it
   closes the order. A line for an ordered product that isn't a clerk row counts nowhere, and gets no
   warning.
