@@ -156,7 +156,7 @@ fn complete(
       :answer(answer) => was_just_keyed(journaled, answer) or was_found_keyed(journaled, answer)
       :finish => was_just_concluded(journaled) or was_found_concluded(journaled)
       :leave(_) => true
-      :begin | :open(_) | :retry | :close(_) => false
+      :begin | :open(_) | :retry | :close(_) | :reopen => false
     }
   }
 

@@ -38,6 +38,7 @@ pub type Step =
   | leave(Reason)
   | retry
   | close(Closing)
+  | reopen
 
 pub Step is Json
 
@@ -115,20 +116,26 @@ pub fn Entry.apply(edit self, step: Step) {
   claim @order == old @order
   claim if succeeds { not @is_listed }
   claim if fails { self == old self }
-  claim if (old self).has_ended() and step is not :retry | :close(_) { fails }
-  claim if succeeds and step is not :close(_) {
+  claim if (old self).has_ended() and step is not :retry | :close(_) | :reopen { fails }
+  claim if succeeds and step is not :close(_) | :reopen {
     (@stage is :finished) == (step is :finish)
       and (@stage is :left(_)) == (step is :leave(_))
       and @closing is none
   }
 
-  // Only a clerk's rows can be closed. That's final, and changes nothing else.
-  claim if (old self).closing is not none { fails }
+  // Only a clerk's rows can be closed. That changes nothing else, and lasts until they're reopened.
+  claim if (old self).closing is not none and step is not :reopen { fails }
   claim if succeeds and step is :close(closing) {
     (old self).needs_clerk()
       and @closing == closing
       and @stage == old @stage
       and @number == old @number
+  }
+
+  // Any closed order can be reopened, which takes away its closing and nothing else.
+  claim if step is :reopen { succeeds == ((old self).closing is not none) }
+  claim if succeeds and step is :reopen {
+    self == Entry { ..old self, closing: none, is_listed: false }
   }
 
   // Once an order has been seen to go in, it can't go back to a stage in which it may be entered.
@@ -154,6 +161,7 @@ pub fn Entry.apply(edit self, step: Step) {
     :retry if @can_retry() => (@stage, @is_listed) = (:waiting, false)
     :close(closing) if @needs_clerk() and closing.is_for(@order) =>
       (@closing, @is_listed) = (closing, false)
+    :reopen if @closing is not none => (@closing, @is_listed) = (none, false)
     else => fail OutOfTurn {}
   }
 }

@@ -58,10 +58,33 @@ test "a settled row is supplied up to the units ordered, and the other rows don'
   expect partly.tally(0) == entry_after(finished).tally(0) and partly.tally(1) == whole.tally(1)
 }
 
-test "closing is final" {
+test "a closed order takes no other step until it's reopened" {
   closings: List<Step> = [:close(:written_off), :close(:settled([1001], [0, 0]))]
   var entry = entry_after([:begin, :leave(:unknown_customer), each(closings)])
   expect entry.apply(each(steps() + closings + [:retry, :leave(:handed_over)])) fails OutOfTurn {}
+}
+
+test "reopening puts an order back as it was before it was closed" {
+  before = entry_after(
+    each(steps()[..3] + [:leave(:edited)], steps()[..3] + [:answer(:unknown_product), :finish], [
+      :begin,
+      :leave(:unknown_customer),
+    ])
+  )
+
+  var entry = copy before
+  for closing in [Closing.settled([1001], [36, 4]), :written_off, :settled([1001], [0, 5])] {
+    entry.apply(:close(closing))
+    if each(false, true) { entry.mark_listed() }
+    entry.apply(:reopen)
+    expect entry == before
+  }
+}
+
+test "only a closed order takes the step that reopens it" {
+  var entry = entry_after(steps()[..each(0..=5)])
+  if not entry.has_ended() and each(false, true) { entry.apply(:leave(:edited)) }
+  expect entry.apply(:reopen) fails OutOfTurn {}
 }
 
 test "a settlement has to have a count for each item" {
