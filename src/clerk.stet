@@ -3,7 +3,7 @@ import ./journal { Journal }
 import ./orders { Code }
 import ./progress { Entry, Step }
 
-pub type Request = hand_over | retry | write_off
+pub type Request = hand_over | retry | write_off | reopen
 
 pub data WrongState { id: Code, wanted: Text, state: Text }
 
@@ -43,6 +43,11 @@ fn step_for(entry: Entry, request: Request) -> Step? {
       if not entry.needs_clerk() { fail wrong_state(entry, "written off") }
       :close(:written_off)
     }
+    :reopen => {
+      if entry.needs_clerk() { return none }
+      if entry.closing is none { fail wrong_state(entry, "reopened") }
+      :reopen
+    }
   }
 }
 
@@ -51,7 +56,11 @@ pub fn carry_out(edit journal: Journal, edit entry: Entry, request: Request) {
   claim Journal.record.calls.size <= 1
   claim if fails WrongState { Journal.record never called }
   claim before Journal.record(_, _, step) {
-    step is :leave(:handed_over) | :retry | :close(:written_off)
+    if request is :reopen {
+      step is :reopen
+    } else {
+      step is :leave(:handed_over) | :retry | :close(:written_off)
+    }
   }
 
   // Success means that the order is as it was asked to be, and that any change was journaled.
@@ -61,6 +70,7 @@ pub fn carry_out(edit journal: Journal, edit entry: Entry, request: Request) {
       :hand_over => entry.stage is :left(:handed_over) and entry.closing is none
       :retry => entry.stage is :waiting
       :write_off => entry.closing is some(:written_off)
+      :reopen => entry.closing is none and entry.needs_clerk()
     }
   }
 

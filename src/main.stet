@@ -1,6 +1,6 @@
 // keyonce key ORDERS --journal FOLDER --operator NAME --run PROGRAM [-- ARG...]
 // keyonce report [--open] --journal FOLDER
-// keyonce hand-over|retry|write-off ID --journal FOLDER
+// keyonce hand-over|retry|write-off|reopen ID --journal FOLDER
 // keyonce settle ID [--from NUMBERS] --journal FOLDER --operator NAME --run PROGRAM [-- ARG...]
 import cli
 import exec
@@ -83,6 +83,7 @@ type Action =
   | write_off(id: Text)  // close an order's clerk rows as shorted
   // close an order's clerk rows by reading what was really sent
   | settle(id: Text, args: List<Text>, Keying, Sources)
+  | reopen(id: Text)  // undo an order's settle or write-off
 
 data Keying {
   run: cli.Setting,        // the stock program, which is given the ARGS
@@ -288,6 +289,7 @@ fn run(options: Options) -> u8 {
     :hand_over(id) => change_order(folder, read_id(id), :hand_over)
     :retry(id) => change_order(folder, read_id(id), :retry)
     :write_off(id) => change_order(folder, read_id(id), :write_off)
+    :reopen(id) => change_order(folder, read_id(id), :reopen)
     :settle(id, args, how, sources) => {
       operator = read_code(how.operator, "--operator")
       from = if sources.from is some(text) { read_numbers(text) } else { none }
