@@ -1109,6 +1109,115 @@ test "a reopened order gives up what it was settled from, but not its own number
   })
 }
 
+// As the build before `reopen` wrote it. F1 is settled from 1006 and 1007, F2 is written off, F4 is
+// handed over, and F5 is finished.
+const closed_journal = """
+  09233f19 \{"orders":[\{"id":"F1","customer":"C100","items":[\{"product":"BEANS","units":30},\{"product":"RICE","units":5}]},\{"id":"F2","customer":"C200","items":[\{"product":"OIL","units":24},\{"product":"TEA","units":10},\{"product":"BEANS","units":4}]},\{"id":"F4","customer":"C100","items":[\{"product":"RICE","units":2}]},\{"id":"F5","customer":"C100","items":[\{"product":"RICE","units":7}]}]}
+  d7df6736 \{"step":["F1","begin"]}
+  8654d3d1 \{"step":["F1",\{"open":1001}]}
+  6a49a182 \{"step":["F1",\{"leave":"edited"}]}
+  a041b5c6 \{"step":["F2","begin"]}
+  7e67a15d \{"step":["F2",\{"open":1002}]}
+  add973de \{"step":["F2",\{"answer":\{"keyed":\{"product":"OIL","pack_size":6,"packs":4,"allocated":3}}}]}
+  ece6c107 \{"step":["F2",\{"answer":"unknown_product"}]}
+  173a28e4 \{"step":["F2",\{"answer":"under_one_pack"}]}
+  b73a2509 \{"step":["F2","finish"]}
+  4f7c1026 \{"step":["F4","begin"]}
+  d4d95c49 \{"step":["F5","begin"]}
+  27f5cc5c \{"step":["F5",\{"open":1003}]}
+  9a2d4736 \{"step":["F5",\{"answer":\{"keyed":\{"product":"RICE","pack_size":1,"packs":7,"allocated":7}}}]}
+  ca492351 \{"step":["F5","finish"]}
+  5c82c457 \{"listed":["F1","F2","F5"]}
+  ffc25f84 \{"step":["F4",\{"leave":"handed_over"}]}
+  b5b49564 \{"step":["F1",\{"close":\{"settled":[[1006,1007],[0,7]]}}]}
+  7c8dd7c4 \{"step":["F2",\{"close":"written_off"}]}
+  e43ea332 \{"listed":["F1","F2","F4"]}
+
+  """
+
+fn with_closed_orders(scene: fn()) {
+  with_depot(header, () => {
+    write_file("j/orders.journal", closed_journal)
+    rice = Line { product: "RICE", pack_size: 1, packs: 5, allocated: 5 }
+    keyed_by_hand(1001, orders.tag_for("F1"), :released, [
+      Line { product: "BEANS", pack_size: 12, packs: 2, allocated: 2 },
+    ])
+
+    keyed_by_hand(1006, "PO 6", :released, [rice])
+    keyed_by_hand(1007, "PO 7", :released, [Line { ..rice, packs: 2, allocated: 2 }])
+    scene()
+  })
+}
+
+test "orders that an older build closed are reopened, and closed again" with scenarios {
+  with_closed_orders(() => {
+    reopened = """
+      ORDER  CUSTOMER  TAG           NUMBER  PRODUCT  ORDERED  SUPPLIED  SHORTED  UNRESOLVED  NOTE
+      F1     C100      K32XC2TLVQV6  1001    BEANS         30         0        0          30  clerk: someone else has edited the order
+      F1     C100      K32XC2TLVQV6  1001    RICE           5         0        0           5  clerk: someone else has edited the order
+
+      PRODUCT  ORDERED  SUPPLIED  SHORTED  UNRESOLVED
+      BEANS         30         0        0          30
+      RICE           5         0        0           5
+
+      """
+    expect_listing("reopen f1 --journal j", 0, reopened)
+    expect_listing("reopen F1 --journal j", 0, reopened)
+
+    expect_listing(settle_command("F4 --from 1007"), 0, """
+      ORDER  CUSTOMER  TAG           NUMBER  PRODUCT  ORDERED  SUPPLIED  SHORTED  UNRESOLVED  NOTE
+      F4     C100      KAFNXSE2HAGK  -       RICE           2         2        0           0  settled from 1007
+
+      PRODUCT  ORDERED  SUPPLIED  SHORTED  UNRESOLVED
+      RICE           2         2        0           0
+
+      """)
+
+    expect_no_change(settle_command("F1 --from 1006,1007"), "stock order 1007 belongs to order F4")
+    expect_listing(settle_command("F1 --from 1006,1001"), 0, """
+      ORDER  CUSTOMER  TAG           NUMBER  PRODUCT  ORDERED  SUPPLIED  SHORTED  UNRESOLVED  NOTE
+      F1     C100      K32XC2TLVQV6  1001    BEANS         30        24        6           0  settled from 1001,1006
+      F1     C100      K32XC2TLVQV6  1001    RICE           5         5        0           0  settled from 1001,1006
+
+      PRODUCT  ORDERED  SUPPLIED  SHORTED  UNRESOLVED
+      BEANS         30        24        6           0
+      RICE           5         5        0           0
+
+      """)
+
+    expect_listing("reopen F2 --journal j", 0, """
+      ORDER  CUSTOMER  TAG           NUMBER  PRODUCT  ORDERED  SUPPLIED  SHORTED  UNRESOLVED  NOTE
+      F2     C200      KRYW6GM2QEMQ  1002    OIL           24        18        6           0  6 out of stock
+      F2     C200      KRYW6GM2QEMQ  1002    TEA           10         0        0          10  clerk: no such product
+      F2     C200      KRYW6GM2QEMQ  1002    BEANS          4         0        4           0  less than a pack
+
+      PRODUCT  ORDERED  SUPPLIED  SHORTED  UNRESOLVED
+      BEANS          4         0        4           0
+      OIL           24        18        6           0
+      TEA           10         0        0          10
+
+      """)
+
+    expect_no_change("reopen F5 --journal j", "order F5 can't be reopened, since it's finished")
+    expect_listing(key_command, 1, """
+      ORDER  CUSTOMER  TAG           NUMBER  PRODUCT  ORDERED  SUPPLIED  SHORTED  UNRESOLVED  NOTE
+      F1     C100      K32XC2TLVQV6  1001    BEANS         30        24        6           0  settled from 1001,1006
+      F1     C100      K32XC2TLVQV6  1001    RICE           5         5        0           0  settled from 1001,1006
+      F2     C200      KRYW6GM2QEMQ  1002    OIL           24        18        6           0  6 out of stock
+      F2     C200      KRYW6GM2QEMQ  1002    TEA           10         0        0          10  clerk: no such product
+      F2     C200      KRYW6GM2QEMQ  1002    BEANS          4         0        4           0  less than a pack
+      F4     C100      KAFNXSE2HAGK  -       RICE           2         2        0           0  settled from 1007
+
+      PRODUCT  ORDERED  SUPPLIED  SHORTED  UNRESOLVED
+      BEANS         34        24       10           0
+      OIL           24        18        6           0
+      RICE           7         7        0           0
+      TEA           10         0        0          10
+
+      """)
+  })
+}
+
 test "whatever fails, a clerk's change is made whole or not at all, and can be repeated"
     with scenarios {
   set_time_limit(120s)
