@@ -1218,6 +1218,21 @@ test "orders that an older build closed are reopened, and closed again" with sce
   })
 }
 
+fn expect_whole_and_repeatable(command: Str, warning: Str = "") {
+  (stock, before) = (records(), run_command("report --journal j").stdout)
+  first = simulate(() => run_command(command))
+  power_loss()
+  between = run_command("report --journal j").stdout
+  second = run_command(command)
+  power_loss()
+  after = run_command("report --journal j").stdout
+
+  expect second.exit_code == 0 and after != before and records() == stock
+  expect rows_in(first.stdout + second.stdout).all(row => rows_in(after).has(row))
+  expect between == after or (between == before and first.exit_code != 0 and first.stdout == "")
+  expect (first.stderr + second.stderr).contains(warning)
+}
+
 test "whatever fails, a clerk's change is made whole or not at all, and can be repeated"
     with scenarios {
   set_time_limit(120s)
@@ -1229,19 +1244,12 @@ test "whatever fails, a clerk's change is made whole or not at all, and can be r
       (settle_command("F1 --from 1001,1007"), salt_warning),
     )
 
-    (stock, before) = (records(), run_command("report --journal j").stdout)
-    first = simulate(() => run_command(command))
-    power_loss()
-    between = run_command("report --journal j").stdout
-    second = run_command(command)
-    power_loss()
-    after = run_command("report --journal j").stdout
-
-    expect second.exit_code == 0 and after != before and records() == stock
-    expect rows_in(first.stdout + second.stdout).all(row => rows_in(after).has(row))
-    expect between == after or (between == before and first.exit_code != 0 and first.stdout == "")
-    expect (first.stderr + second.stderr).contains(warning)
+    expect_whole_and_repeatable(command, warning)
   })
+}
+
+test "so is reopening an order" with scenarios {
+  with_closed_orders(() => expect_whole_and_repeatable("reopen {each("F1", "F2")} --journal j"))
 }
 
 test "of two clerks who close one order, or settle from one stock order, only one succeeds"
@@ -1261,6 +1269,28 @@ test "of two clerks who close one order, or settle from one stock order, only on
   })
 }
 
+test "a stock order that's given up as two clerks ask for it goes to one at most" with scenarios {
+  with_closed_orders(() => {
+    commands: List<Text> = [
+      "reopen F1 --journal j",
+      settle_command("F1 --from 1007"),
+      settle_command("F4 --from 1007"),
+    ]
+
+    pauses = each([0s, 0s, 0s], [100ms, 0s, 0s], [0s, 100ms, 0s], [0s, 0s, 100ms])
+    results = simulate(only: [], () => tasks.map_index(3, at => {
+      _ = tasks.sleep(pauses[at])
+      run_command(commands[at])
+    }))
+
+    expect results[0].exit_code == 0
+    expect results[1..].map(result => result.exit_code).sorted() is [0, 2] | [2, 2]
+    settled =
+      rows_in(run_command("report --journal j").stdout).filter(row => row.contains("settled"))
+    expect settled == rows_in(results[1].stdout + results[2].stdout)
+  })
+}
+
 test "only settle waits for the stock program" with scenarios {
   with_hand_keyed_orders(() => {
     write_file("orders.csv", one_order)
@@ -1269,7 +1299,7 @@ test "only settle waits for the stock program" with scenarios {
     wait(1s)
 
     expect_no_change(settle_command("F1"), "another run is using the stock program")
-    for words in ["hand-over F4", "retry F3", "write-off F2"] {
+    for words in ["hand-over F4", "retry F3", "write-off F2", "reopen F2"] {
       expect run_command("{words} --journal j").exit_code == 0
     }
   })
