@@ -1575,7 +1575,7 @@ test "so does each amendment, after each of an order's changes" with scenarios {
 // One of the clerk's commands. With no numbers, `settle` is given no --from.
 type StockNumber = Int where 1001 <= it <= 1004
 type StockNumbers = List<StockNumber> where it.size <= 2
-type Errand = hand_over | retry | write_off | settle(StockNumbers)
+type Errand = hand_over | retry | write_off | settle(StockNumbers) | reopen
 data Day { round: Round, has_customer: Bool, releases_all: Bool, errands: [(OrderId, Errand); 6] }
 
 fn run_errand(edit model: Model, id: Str, errand: Errand) {
@@ -1584,6 +1584,7 @@ fn run_errand(edit model: Model, id: Str, errand: Errand) {
     :hand_over => ("hand-over {id} --journal j", model.hand_over(id))
     :retry => ("retry {id} --journal j", model.retry(id))
     :write_off => ("write-off {id} --journal j", model.write_off(stock, id))
+    :reopen => ("reopen {id} --journal j", model.reopen(stock, id))
     :settle(numbers) => {
       from = numbers.map(number => "{number}").join(",")
       words = if numbers.is_empty() { "{id}" } else { "{id} --from {from}" }
@@ -1649,6 +1650,28 @@ test "so does each way of closing two orders that a clerk has finished" with sce
       (:f2, second),
       (:f1, second),
       (:f2, :retry),
+    ],
+  }
+
+  check_days(rows, [Shelf { pack_size: 2, packs: 9 }, Shelf { pack_size: 1, packs: 1 }], [day])
+}
+
+// Nor do they often reopen an order that's closed.
+test "so does each way of closing them again, once one is reopened" with scenarios {
+  rows = [Wanted { order: :f1, goods: :a, units: 5 }, Wanted { order: :f2, goods: :a, units: 9 }]
+  ways: List<Errand> = [:write_off, :settle([]), :settle([1003]), :settle([1003, 1001])]
+  (slip, mended) = (each(ways), each(ways))
+  day = Day {
+    round: Round { cut: 2, then: [:amend(0, :look)] },
+    has_customer: true,
+    releases_all: true,
+    errands: [
+      (:f1, :hand_over),
+      (:f2, :hand_over),
+      (:f1, slip),
+      (:f1, :reopen),
+      (:f2, slip),
+      (:f1, mended),
     ],
   }
 

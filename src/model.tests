@@ -151,6 +151,12 @@ pub fn Model.write_off(edit self, depot: Depot, id: Str) -> Bool {
   job.closed == Closed {}
 }
 
+pub fn Model.reopen(edit self, depot: Depot, id: Str) -> Bool {
+  edit job = @jobs.get(id) else return false
+  job.closed = none
+  job.has_clerk_rows(depot)
+}
+
 fn Job.owns(self, number: Int, order: Order) -> Bool {
   @number == number
     or (@closed is some(closed) and closed.numbers.has(number))
