@@ -74,5 +74,13 @@ pub fn carry_out(edit journal: Journal, edit entry: Entry, request: Request) {
     }
   }
 
+  // Reopening is refused just for an order that has no clerk rows, open or closed, and only
+  // changes one that's closed.
+  claim if request is :reopen {
+    was_closed = (old entry).closing is not none
+    (fails WrongState) == not (was_closed or (old entry).needs_clerk())
+      and (was_closed or (entry == old entry and Journal.record never called))
+  }
+
   if step_for(entry, request) is some(step) { journal.record(edit entry, step) }
 }

@@ -56,6 +56,13 @@ fn has_second_record(rest: [u8]) -> Bool {
 }
 
 fn apply(edit entries: Entries, take record: Record) -> Bool {
+  // A step changes no order but its own.
+  claim if old record is :step(id, _) {
+    every other: Text {
+      other == tag_for(id) or entries.get(other) == (old entries).get(other)
+    }
+  }
+
   match take record {
     :orders(batch) => for order in take batch {
       tag = order.tag()

@@ -60,6 +60,7 @@ pub type Entry {
   claim if @stage is :finished { @answers.size == @order.items.size }
   claim if @is_listed or @closing is not none { @stage is :finished | :left(_) }
   claim if @closing is some(closing) { closing.is_for(@order) }
+  claim if @closing is not none { @stage is :left(_) or @answers.has(:unknown_product) }
 
 pub data Tally { supplied: Int = 0, shorted: Int = 0, unresolved: Int = 0 }
 
@@ -136,6 +137,14 @@ pub fn Entry.apply(edit self, step: Step) {
   claim if step is :reopen { succeeds == ((old self).closing is not none) }
   claim if succeeds and step is :reopen {
     self == Entry { ..old self, closing: none, is_listed: false }
+  }
+
+  // It's then back with the clerk. Nothing counts of what closed it, and its other rows stand.
+  claim if succeeds and step is :reopen {
+    @needs_clerk() and every at, item in @order.items {
+      @tally(at)
+        == if @is_clerk_row(at) { Tally { unresolved: item.units } } else { (old self).tally(at) }
+    }
   }
 
   // Once an order has been seen to go in, it can't go back to a stage in which it may be entered.
