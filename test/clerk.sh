@@ -53,3 +53,10 @@ cmp depot/depot.json before.json
 
 expect 3 "RICE $((orders * 999999)) 999999 999999 $(((orders - 2) * 999999))" report
 expect 3 "RICE $(((orders - 2) * 999999)) 0 0 $(((orders - 2) * 999999))" report --open
+
+# F1 gives up its stock orders, so that F2 can be settled from them.
+expect 0 'RICE 999999 0 0 999999 clerk: handed over' reopen F1
+expect 0 'RICE 999999 0 0 999999 clerk: handed over' reopen F2
+expect 0 "$((1000 + sources)), $excess more than ordered" \
+  settle F2 --from "$from" --operator robot --run ./stockroom -- depot
+expect 3 "RICE $((orders * 999999)) 999999 0 $(((orders - 1) * 999999))" report
