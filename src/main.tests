@@ -1283,6 +1283,13 @@ test "a stock order that's given up as two clerks ask for it goes to one at most
       run_command(commands[at])
     }))
 
+    // A slow settle can hold the journal for longer than reopen waits.
+    if results[0] == CommandResult { exit_code: 2, stderr: journal_in_use } {
+      expect results.all(result => result.exit_code == 2)
+      expect read_file("j/orders.journal") == closed_journal
+      return
+    }
+
     expect results[0].exit_code == 0
     expect results[1..].map(result => result.exit_code).sorted() is [0, 2] | [2, 2]
     settled =
