@@ -68,3 +68,63 @@ the reference PHONED, and run `settle F3 --from 1003`.
 - **The journal,** missing, behind a link, and replaced or emptied during a run. Closed and full output.
 - **Size.** Journaling and listing 200,000 orders, or one of 20,000 rows, takes under a second. Keying
   500 takes 2 s.
+
+## 2027-01-07, second review, of d97055c
+
+**I found no new bug.** The code hasn't changed since the review above, so its bug is still open.
+
+### For the owner to decide
+I saw each of these on the built programs. I don't count them as bugs, since each is deliberate, or
+needs something that SCREENS.md doesn't promise. The numbers go on from the list above.
+
+**Goods go twice, or not at all, and nothing says so**
+
+12. **A warning is given only once, and can be lost.** Key 5 RICE with `--cut 1`, have a clerk retag
+    and fill 1001, and key again with `--cut 2`. That run warns that the order is "entered again",
+    but a real cut would blank its screen. The next run releases 1002 with no warning, and no listing
+    mentions it. If standard error is a full disk (`2>/dev/full`), the run gives no warning and goes
+    on: it enters the order again, or cuts off a damaged end of the journal (rule 8).
+13. **Ditto marks hide an order.** With a fifth column for notes, the rows `B,C100,RICE,2,"` and
+    `C,C100,RICE,3,"` are one row with a quoted note, as CSV has it. B is keyed, and C is never
+    mentioned. Likewise `A,C100,RICE,1,000`, with its note left off, is keyed as 1 unit.
+14. **A journal isn't tied to its depot.** Key the demo into a practice copy, and then into the real
+    depot with the same journal. The second run keys nothing, and lists F1 as supplied.
+
+**Goods that were sent can't be settled,** so the order stays open, or is written off as shorted
+
+15. **A mistyped customer.** If F3's C999 was a slip for C100, the corrected file is refused, and so
+    is `settle` from the order that a clerk keyed for C100.
+16. **Two orders sent as one.** A asks for 5 RICE and B for 3, and a clerk sends one order of 8. A is
+    settled with "3 more than ordered", and B is refused, since the stock order "belongs to order A".
+17. **A stock order that can't be read,** because it has a product with a space in its code, such as
+    `BAKED BEANS`, or the clerk pressed the up arrow in its reference. Every `settle` exits with 3,
+    and says only "unexpected screen". A partial order that's given such a line stays pending.
+
+**Others**
+
+18. A `hand-over` of the wrong id can't be undone, even if nothing was keyed. `retry` refuses it, and
+    `reopen` exits with 0 and changes nothing.
+19. Whatever the stock program leaves running is killed as it ends, even under `setsid nohup`. A
+    background job that stood for printing the picking lists never ran. README.md doesn't say so.
+20. If the stock program goes back to `OPERATOR>` on signing off, each sign-off waits out the whole
+    timeout. With a damaged index, that's once for each order: 4 orders took 2 minutes.
+21. The timeout covers all of an order's pages together, and not each `MORE>`. With `--timeout 2s`, a
+    partial order of 199 lines at 19,200 baud stays pending, as "gave no prompt".
+22. The stand-in numbers orders by counting them. After the demo, take 1001 out of depot.json, and the
+    next new order is written over the released 1002.
+
+### What else I tried, and found right
+- **Another stock program,** written from SCREENS.md alone. After a cut, the listing was the same with
+  a raw terminal, a byte at a time, lines padded to 79, 80 and 81 columns, NUL padding, and a screen
+  that's cleared after each answer.
+- **A noisy screen.** 150 histories with lost characters, lost or doubled lines and broadcast
+  messages. No order or line went in twice, and what was listed as supplied was right.
+- **Size.** Keying 30,000 orders takes 34 s, and one of 20,000 lines takes 9 s with a cut near its end,
+  both on a disk in memory. With three years of 300 orders a day, the journal is 400 MB, and a
+  command takes 2 s and 800 MB, or 4 s and 2.2 GB for a full `report`.
+- **The command line.** Odd journal paths, ids that begin with a dash, huge timeouts, the driver's own
+  options after `--`, and closed standard input and error.
+- **Failures.** A limit on file size that stops a run partway, and a killed driver whose stock
+  program has a child in another session.
+- **Files.** Windows-1252 text, rows of bare commas, a DOS end mark and trailing NULs are refused.
+- **README.md's commands,** run as they're written. I didn't cut the power to a real disk.
