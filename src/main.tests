@@ -1077,6 +1077,26 @@ test "a reopened order can be retried, if it could be before" with scenarios {
   })
 }
 
+fn once_closed(id: Str, advice: Str) -> Text {
+  "order {id} can't be retried, since it was once settled or written off. If goods are still owed, {advice}key it by hand and settle it"
+}
+
+test "an order that went out by hand and was settled isn't sent again once it's reopened"
+    with scenarios {
+  with_depot(demo_orders, () => {
+    expect run_command(key_command).exit_code == 1
+    change_records((edit depot) => depot.customers.push("C999"))
+    by_hand("ann 1 C999 PHONED Y 3 1003 A RICE 8 Y R Y X 9")
+    for command in [settle_command("F3 --from 1003"), "reopen F3 --journal j"] {
+      expect run_command(command).exit_code == 0
+    }
+
+    expect_no_change("retry F3 --journal j", once_closed("F3", ""))
+    expect_listing(key_command, 1, demo_report)
+    expect keyed() == demo_keyed + ["C999 released RICE:8/8"]
+  })
+}
+
 test "settle reads a reopened order's numbers afresh" with scenarios {
   with_hand_keyed_orders(() => {
     expect run_command("hand-over F4 --journal j").exit_code == 0
