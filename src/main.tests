@@ -1704,3 +1704,13 @@ test "so does each way of closing them again, once one is reopened" with scenari
 
   check_days(rows, [Shelf { pack_size: 2, packs: 9 }, Shelf { pack_size: 1, packs: 1 }], [day])
 }
+
+// Nor do they often retry one.
+test "so does each run of errands for an order that's left for its customer" with scenarios {
+  ways: List<Errand> = [:write_off, :reopen, :retry]
+  var errands = [(OrderId.f1, Errand.reopen); 6]
+  for at in 0..4 { errands[at].1 = each(ways) }
+  round = Round { cut: 5, then: [:amend(0, :look)] }
+  day = Day { round, has_customer: false, releases_all: false, errands }
+  check_days([Wanted { order: :f1, goods: :c, units: 5 }], [], [day])
+}

@@ -16,6 +16,7 @@ type Job {
   fate: Fate = :untried,
   number: Int? = none,
   closed: Closed? = none,
+  was_reopened: Bool = false,
 }
 
 pub type Model { jobs: Map<Text, Job> }
@@ -141,7 +142,8 @@ pub fn Model.hand_over(edit self, id: Str) -> Bool {
 
 pub fn Model.retry(edit self, id: Str) -> Bool {
   edit job = @jobs.get(id) else return false
-  if job.fate is :no_customer and job.closed is none { job.fate = :untried }
+  if job.closed is not none or job.was_reopened { return false }
+  if job.fate is :no_customer { job.fate = :untried }
   job.fate is :untried
 }
 
@@ -153,7 +155,7 @@ pub fn Model.write_off(edit self, depot: Depot, id: Str) -> Bool {
 
 pub fn Model.reopen(edit self, depot: Depot, id: Str) -> Bool {
   edit job = @jobs.get(id) else return false
-  job.closed = none
+  if job.closed.take() is not none { job.was_reopened = true }
   job.has_clerk_rows(depot)
 }
 

@@ -51,7 +51,8 @@ pub type Entry {
   pub readonly number: Int? = none,
   pub readonly answers: List<Answer> = [],
   pub readonly closing: Closing? = none,
-  pub readonly is_listed: Bool = false,  // A run has printed how the order ended.
+  pub readonly was_closed: Bool = false,  // It stays true once the order is reopened.
+  pub readonly is_listed: Bool = false,   // A run has printed how the order ended.
 }
   claim @answers.size <= @order.items.size
   claim every at in 0..@answers.size { @answers[at].is_for(@order.items[at]) }
@@ -60,6 +61,7 @@ pub type Entry {
   claim if @stage is :finished { @answers.size == @order.items.size }
   claim if @is_listed or @closing is not none { @stage is :finished | :left(_) }
   claim if @closing is some(closing) { closing.is_for(@order) }
+  claim if @closing is not none { @was_closed }
   claim if @closing is not none { @stage is :left(_) or @answers.has(:unknown_product) }
 
 pub data Tally { supplied: Int = 0, shorted: Int = 0, unresolved: Int = 0 }
@@ -133,6 +135,11 @@ pub fn Entry.apply(edit self, step: Step) {
       and @number == old @number
   }
 
+  // Goods may have gone out by hand for an order that was ever closed, so that's never forgotten,
+  // and the order can't become pending again.
+  claim @was_closed == (old @was_closed or (succeeds and step is :close(_)))
+  claim if old @was_closed and (old self).has_ended() { @has_ended() }
+
   // Any closed order can be reopened, which takes away its closing and nothing else.
   claim if step is :reopen { succeeds == ((old self).closing is not none) }
   claim if succeeds and step is :reopen {
@@ -169,7 +176,7 @@ pub fn Entry.apply(edit self, step: Step) {
     :leave(reason) if not @has_ended() => @stage = :left(reason)
     :retry if @can_retry() => (@stage, @is_listed) = (:waiting, false)
     :close(closing) if @needs_clerk() and closing.is_for(@order) =>
-      (@closing, @is_listed) = (closing, false)
+      (@closing, @was_closed, @is_listed) = (closing, true, false)
     :reopen if @closing is not none => (@closing, @is_listed) = (none, false)
     else => fail OutOfTurn {}
   }

@@ -64,7 +64,7 @@ test "a closed order takes no other step until it's reopened" {
   expect entry.apply(each(steps() + closings + [:retry, :leave(:handed_over)])) fails OutOfTurn {}
 }
 
-test "reopening puts an order back as it was before it was closed" {
+test "reopening puts an order back as it was, but for the fact that it was closed" {
   before = entry_after(
     each(steps()[..3] + [:leave(:edited)], steps()[..3] + [:answer(:unknown_product), :finish], [
       :begin,
@@ -77,7 +77,7 @@ test "reopening puts an order back as it was before it was closed" {
     entry.apply(:close(closing))
     if each(false, true) { entry.mark_listed() }
     entry.apply(:reopen)
-    expect entry == before
+    expect entry == Entry { ..before, was_closed: true }
   }
 }
 
