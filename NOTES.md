@@ -1,11 +1,7 @@
 # Notes
 
 ## Open questions
-- **May a reopened order be retried?** Rule 12 says that a closed order is never keyed again, and
-  `reopen` has the clerk's commands work as they did before it was closed. Today a reopened order
-  counts as not closed, so one that's left for "no such customer" can be retried, and is then keyed.
-  If it was rightly settled from a stock order without its tag, the customer gets the goods twice,
-  just as after a `retry` before it was settled.
+None.
 
 ## Rules that must always hold
 1. **No order goes in twice.** An order is entered only after a successful search shows that it's
@@ -23,8 +19,8 @@
 10. **What `settle` lists as supplied was allocated in a released order for that customer,** and it
     never counts another order's goods.
 11. **`hand-over`, `retry`, `write-off` and `settle` change nothing in the stock program.**
-12. **An order that's handed over or closed is never keyed again.** One that's reopened is back with
-    the clerk, and isn't keyed unless it's then retried.
+12. **An order that's handed over or closed is never keyed again.** One that was ever closed can't be
+    made pending again, even once it's reopened. A retry that an older build journaled stands.
 13. **Every `key` names all that's left for a clerk,** unless it stops with exit code 2.
 14. **`reopen` never starts the stock program, and changes no other order.**
 15. **Only an order's latest closing counts in a listing,** and none does while it's reopened.
@@ -66,8 +62,9 @@
   no `key` has printed yet. They all count toward its exit code. Closing an order is a new outcome,
   but repeating the command that closed it isn't.
 - `report --open` lists pending orders too, since their units are unresolved.
-- `retry` succeeds, and changes nothing, for any order that's `pending: not keyed yet`. `hand-over`
-  refuses an order that's left for another reason. Both refuse one that's closed.
+- `retry` refuses any order that was ever closed, even one that an older build's retry has left
+  pending. It succeeds, and changes nothing, for any other that's `pending: not keyed yet`.
+  `hand-over` refuses an order that's closed, or left for another reason.
 - `reopen` succeeds, and changes nothing, for any order that has clerk rows, even if it was never
   closed. It refuses one that was retried and is now pending or finished with none.
 - A closing that's reopened before the next `key` is never listed by one.

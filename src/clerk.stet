@@ -11,6 +11,23 @@ WrongState is Shown {
   fn text(self) -> Text { "order {@id} can't be {@wanted}, since it's {@state}" }
 }
 
+// `first` is what has to be done before the order can be keyed by hand and settled, if anything.
+pub data OnceClosed { id: Code, first: Text }
+
+OnceClosed is Shown {
+  fn text(self) -> Text {
+    "order {@id} can't be retried, since it was once settled or written off. If goods are still owed, {@first}key it by hand and settle it"
+  }
+}
+
+fn once_closed(entry: Entry) -> OnceClosed {
+  id = entry.order.id
+  if entry.closing is not none { return OnceClosed { id, first: "reopen it, " } }
+
+  // It's only pending if an older build retried it, and the next `key` would then send it too.
+  OnceClosed { id, first: if entry.has_ended() { "" } else { "hand it over, " } }
+}
+
 fn state_of(entry: Entry) -> Text {
   if entry.closing is some(closing) { return closing.description() }
   match entry.stage {
@@ -34,6 +51,7 @@ fn step_for(entry: Entry, request: Request) -> Step? {
       :leave(:handed_over)
     }
     :retry => {
+      if entry.was_closed { fail once_closed(entry) }
       if entry.stage is :waiting { return none }
       if not entry.can_retry() { fail wrong_state(entry, "retried") }
       :retry
@@ -54,7 +72,7 @@ fn step_for(entry: Entry, request: Request) -> Step? {
 pub fn carry_out(edit journal: Journal, edit entry: Entry, request: Request) {
   // A change is one record, so it can't be half made, and a refusal makes none.
   claim Journal.record.calls.size <= 1
-  claim if fails WrongState { Journal.record never called }
+  claim if fails WrongState or fails OnceClosed { Journal.record never called }
   claim before Journal.record(_, _, step) {
     if request is :reopen {
       step is :reopen
@@ -74,12 +92,15 @@ pub fn carry_out(edit journal: Journal, edit entry: Entry, request: Request) {
     }
   }
 
+  // An order that was ever closed is never retried.
+  claim (fails OnceClosed) == (request is :retry and (old entry).was_closed)
+
   // Reopening is refused just for an order that has no clerk rows, open or closed, and only
   // changes one that's closed.
   claim if request is :reopen {
-    was_closed = (old entry).closing is not none
-    (fails WrongState) == not (was_closed or (old entry).needs_clerk())
-      and (was_closed or (entry == old entry and Journal.record never called))
+    had_closing = (old entry).closing is not none
+    (fails WrongState) == not (had_closing or (old entry).needs_clerk())
+      and (had_closing or (entry == old entry and Journal.record never called))
   }
 
   if step_for(entry, request) is some(step) { journal.record(edit entry, step) }

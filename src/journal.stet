@@ -71,7 +71,7 @@ fn apply(edit entries: Entries, take record: Record) -> Bool {
     }
     :step(id, step) => {
       edit entry = entries.get(tag_for(id)) else return false
-      entry.apply(step) catch _ { return false }
+      entry.read_back(step) catch _ { return false }
     }
     :listed(ids) => for id in ids {
       edit entry = entries.get(tag_for(id)) else return false

@@ -25,6 +25,7 @@ claim never uses dialogue.Session.conclude except [keying.complete]
 // An entry only moves on by a journaled step. Only those functions take one, and keying's only as
 // `key_all` allows.
 claim never uses progress.Entry.apply except [journal.Journal.record, journal.replay]
+claim never uses progress.Entry.read_back except [journal.replay]
 
 claim never uses journal.Journal.record except [
   keying.find_or_enter,

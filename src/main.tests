@@ -717,7 +717,7 @@ test "once the clerk's rows are written off, nothing is open, or keyed again" wi
       == CommandResult { exit_code: 0, stdout: report.text([]) }
     expect run_command("report --journal j").exit_code == 0
 
-    expect_no_change("retry F3 --journal j", "order F3 can't be retried, since it's written off")
+    expect_no_change("retry F3 --journal j", once_closed("F3", "reopen it, "))
     change_records((edit depot) => depot.customers.push("C999"))
     expect run_command(key_command).exit_code == 0 and keyed() == demo_keyed
   })
@@ -1059,24 +1059,6 @@ test "reopen changes nothing for an order that isn't closed" with scenarios {
   })
 }
 
-test "a reopened order can be retried, if it could be before" with scenarios {
-  with_depot(demo_orders, () => {
-    expect run_command(key_command).exit_code == 1
-    change_records((edit depot) => depot.customers.push("C999"))
-    for words in ["write-off F3", "reopen F3"] {
-      expect run_command("{words} --journal j").exit_code == 0
-    }
-
-    refusal = "order F3 can't be reopened, since it's"
-    expect_done("retry F3 --journal j", [f3_waiting])
-    expect_no_change("reopen F3 --journal j", "{refusal} pending (not keyed yet)")
-
-    expect run_command(key_command).stderr == ""
-    expect keyed() == demo_keyed + ["C999 released RICE:8/8"]
-    expect_no_change("reopen F3 --journal j", "{refusal} finished")
-  })
-}
-
 fn once_closed(id: Str, advice: Str) -> Text {
   "order {id} can't be retried, since it was once settled or written off. If goods are still owed, {advice}key it by hand and settle it"
 }
@@ -1235,6 +1217,57 @@ test "orders that an older build closed are reopened, and closed again" with sce
       TEA           10         0        0          10
 
       """)
+  })
+}
+
+// As a build that could retry a reopened order wrote it. F3 was settled and reopened. F6 was
+// written off, reopened and retried.
+const retried_journal = """
+  f535813d \{"orders":[\{"id":"F3","customer":"C999","items":[\{"product":"RICE","units":8}]},\{"id":"F6","customer":"C999","items":[\{"product":"RICE","units":2}]}]}
+  3be4f9a9 \{"step":["F3","begin"]}
+  9a342ea7 \{"step":["F3",\{"leave":"unknown_customer"}]}
+  a3478eb9 \{"step":["F6","begin"]}
+  770cfd98 \{"step":["F6",\{"leave":"unknown_customer"}]}
+  a151af34 \{"listed":["F3","F6"]}
+  729124e2 \{"step":["F3",\{"close":\{"settled":[[1003],[5]]}}]}
+  844a9fa7 \{"step":["F3","reopen"]}
+  7a5a23b0 \{"step":["F6",\{"close":"written_off"}]}
+  99652cb4 \{"step":["F6","reopen"]}
+  80400612 \{"step":["F6","retry"]}
+
+  """
+
+test "an older build's retry of a reopened order stands, but there's no other" with scenarios {
+  with_depot(header, () => {
+    write_file("j/orders.journal", retried_journal)
+    expect_no_change("retry F3 --journal j", once_closed("F3", ""))
+    expect_no_change("retry F6 --journal j", once_closed("F6", "hand it over, "))
+    expect_no_change(
+      "reopen F6 --journal j",
+      "order F6 can't be reopened, since it's pending (not keyed yet)",
+    )
+
+    expect_listing("report --journal j", 3, """
+      ORDER  CUSTOMER  TAG           NUMBER  PRODUCT  ORDERED  SUPPLIED  SHORTED  UNRESOLVED  NOTE
+      F3     C999      KPSLOWAWMS5I  -       RICE           8         0        0           8  clerk: no such customer
+      F6     C999      KDQAD5MTKUAD  -       RICE           2         0        0           2  pending: not keyed yet
+
+      PRODUCT  ORDERED  SUPPLIED  SHORTED  UNRESOLVED
+      RICE          10         0        0          10
+
+      """)
+
+    has_customer = each(false, true)
+    if has_customer { change_records((edit depot) => depot.customers.push("C999")) }
+    result = run_command(key_command)
+    expect result.exit_code == 1 and result.stderr == ""
+    expect_no_change("retry F6 --journal j", once_closed("F6", ""))
+    if has_customer {
+      expect keyed() == ["C999 released RICE:2/2"]
+      expect_no_change("reopen F6 --journal j", "order F6 can't be reopened, since it's finished")
+    } else {
+      expect keyed() == []
+    }
   })
 }
 

@@ -103,9 +103,11 @@ pub fn Entry.is_clerk_row(self, at: Size) -> Bool {
   @stage is :left(_) or (@stage is :finished and @answers[at] is :unknown_product)
 }
 
-pub fn Entry.can_retry(self) -> Bool {
+fn Entry.awaits_customer(self) -> Bool {
   @stage is :left(:unknown_customer) and @number is none and @closing is none
 }
+
+pub fn Entry.can_retry(self) -> Bool { @awaits_customer() and not @was_closed }
 
 pub fn Entry.next_item(self) -> Item? { @order.items.get(@answers.size) }
 
@@ -179,6 +181,24 @@ pub fn Entry.apply(edit self, step: Step) {
       (@closing, @was_closed, @is_listed) = (closing, true, false)
     :reopen if @closing is not none => (@closing, @is_listed) = (none, false)
     else => fail OutOfTurn {}
+  }
+}
+
+// Takes a step that's read back from the journal. An older build could retry an order that was
+// reopened, and such a retry stands.
+pub fn Entry.read_back(edit self, step: Step) {
+  claim if old @was_closed { @was_closed }
+  claim if (old self).has_ended() and not @has_ended() {
+    step is :retry
+      and (old self).stage is :left(:unknown_customer)
+      and (old self).number is none
+      and (old self).closing is none
+  }
+
+  if step is :retry and @was_closed and @awaits_customer() {
+    (@stage, @is_listed) = (:waiting, false)
+  } else {
+    @apply(step)
   }
 }
 
