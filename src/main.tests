@@ -1429,6 +1429,32 @@ test "an order that's handed over as a run starts is keyed or handed over, and n
   })
 }
 
+fn spare_word(word: Str) -> Text {
+  "\"{word}\" is a word too many. The stock program's arguments go after -- (see --help)"
+}
+
+test "a second orders file isn't skipped" with scenarios {
+  with_depot(header + "A1,C100,RICE,1\n", () => {
+    write_file("van2.csv", header + "B1,C100,RICE,2\n")
+    expect_no_change(
+      key_command.replace("orders.csv", "orders.csv van2.csv"),
+      spare_word("van2.csv"),
+    )
+  })
+}
+
+test "nor is any of the numbers that settle is given" with scenarios {
+  with_hand_keyed_orders(() => {
+    (words, message) = each(
+      ("F1 --from 1001 1007", spare_word("1007")),
+      ("F1 1001,1007", spare_word("1001,1007")),
+      ("F1 --from 1001 --from 1007", "--from was given twice (see --help)"),
+    )
+
+    expect_no_change(settle_command(words), message)
+  })
+}
+
 // A small world, so that orders often want the same product, and stock often runs out.
 type Small = Int where 1 <= it <= 9
 type Goods = a | b | c  // The depot has no c.
