@@ -1455,6 +1455,57 @@ test "nor is any of the numbers that settle is given" with scenarios {
   })
 }
 
+// A command of each kind that `with_hand_keyed_orders` would carry out, with all of its options.
+// Each is in parts that can come in any order after the first.
+const whole_commands: List<List<Text>> = [
+  ["key", "orders.csv", "--journal j", "--operator robot", "--run stockroom", "--timeout 9s"],
+  [
+    "settle", "F1", "--from 1001", "--journal j", "--operator robot", "--run stockroom",
+    "--timeout 9s",
+  ],
+  ["report", "--open", "--journal j"],
+  ["hand-over", "F4", "--journal j"],
+  ["retry", "F3", "--journal j"],
+  ["write-off", "F2", "--journal j"],
+  ["reopen", "F2", "--journal j"],
+]
+
+fn command_line(parts: [Text]) -> Text {
+  "{parts.join(" ")}{if parts.has("--run stockroom") { " -- d" } else { "" }}"
+}
+
+test "any command is refused if it has one more word or option, anywhere before --" with scenarios {
+  with_hand_keyed_orders(() => {
+    parts = each(whole_commands)
+    before = (records(), read_file("j/orders.journal"))
+    for extra in parts + parts.map(part => part.replace(" ", "=")) + ["1007", "-7", "-", "''"] {
+      for at in 0..=parts.size {
+        result = run_command(command_line(parts[..at] + [extra] + parts[at..]))
+        expect result.exit_code == 2 and result.stdout == "" and result.stderr != ""
+        expect (records(), read_file("j/orders.journal")) == before
+      }
+    }
+
+    expect run_command(command_line(parts)).stdout.starts_with("ORDER ")
+  })
+}
+
+// A stock program that only notes its arguments.
+fn note_arguments() -> u8 {
+  io.save("arguments", Env.args().map(word => "{word};").join("")) catch _ {}
+  0
+}
+
+test "the stock program gets just what follows --, whatever that looks like" with scenarios {
+  files: List<(Str, [u8])> = [("j/orders.journal", unclosed_journal), ("orders.csv", header)]
+  scenarios.run(main, autostart: false, files: files, other_programs: _ => note_arguments(), () => {
+    command = each(key_command, settle_command("F1")).trim_suffix(" d")
+    words = each("", "d", "orders.csv 1007", "--run a --run b", "-- -x --", "--help")
+    expect run_command("{command} {words}").exit_code == 3
+    expect read_file("arguments") == words.words().map(word => "{word};").join("")
+  })
+}
+
 // A small world, so that orders often want the same product, and stock often runs out.
 type Small = Int where 1 <= it <= 9
 type Goods = a | b | c  // The depot has no c.
