@@ -24,6 +24,7 @@ None.
 13. **Every `key` names all that's left for a clerk,** unless it stops with exit code 2.
 14. **`reopen` never starts the stock program, and changes no other order.**
 15. **Only an order's latest closing counts in a listing,** and none does while it's reopened.
+16. **No file, number or row that's given is passed over without a word.**
 
 ## Other rules
 - The stock program is taken to show the screens in SCREENS.md. It has to search by reference, show
@@ -68,6 +69,8 @@ None.
 - `reopen` succeeds, and changes nothing, for any order that has clerk rows, even if it was never
   closed. It refuses one that was retried and is now pending or finished with none.
 - A closing that's reopened before the next `key` is never listed by one.
+- An id or a file can only follow `--` if it begins with a dash, or is the last word. So
+  `key … -- van1.csv van2.csv` is refused. A flag, such as `--open`, can't be repeated either.
 - `--from` is numbers in decimal digits, with a comma between them and no spaces or signs. Their
   order and leading zeros don't count, so `1001,01001` is a repeat.
 - `settle` without `--from` means the number in the NUMBER column, even for an order that's closed.

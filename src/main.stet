@@ -16,6 +16,7 @@ import ./report
 import ./screen { Program, Trouble }
 import ./settling
 import ./turn
+import ./words
 
 // The stock program is only changed by way of the functions whose claims say when it may be.
 claim never uses dialogue.Session.create except [keying.find_or_enter]
@@ -77,19 +78,21 @@ data Options {
 
 type Action =
   // key a CSV file's orders, and any that are unfinished
-  | key(orders: cli.File, args: List<Text>, Keying)
+  | key(orders: cli.File, Keying)
   | report(Reporting)    // list every order in the journal
   | hand_over(id: Text)  // leave a pending order for a clerk
   | retry(id: Text)      // have the next run key an order whose customer was unknown
   | write_off(id: Text)  // close an order's clerk rows as shorted
   // close an order's clerk rows by reading what was really sent
-  | settle(id: Text, args: List<Text>, Keying, Sources)
+  | settle(id: Text, Keying, Sources)
   | reopen(id: Text)  // undo an order's settle or write-off
 
 data Keying {
-  run: cli.Setting,        // the stock program, which is given the ARGS
+  run: cli.Setting,        // the stock program
   operator: Text,          // the name to sign on with, which nobody else should use
   timeout: Timeout = 30s,  // how long the stock program may take to answer
+  // the stock program's arguments. An id or a file that begins with a dash goes ahead of them
+  args: List<Text>,
 }
 
 data Sources {
@@ -103,7 +106,11 @@ data Reporting {
 type Timeout = Duration where it > 0s, "must be more than 0s"
 
 Options is cli.Cli { journal as "--journal FOLDER", command as "COMMAND" }
-Keying is cli.Cli { run as "--run PROGRAM", operator as "--operator NAME" }
+
+Keying is cli.Cli {
+  run as "--run PROGRAM", operator as "--operator NAME", args as "ARGS AFTER -- "
+}
+
 Sources is cli.Cli { from as "--from NUMBERS" }
 
 data Refused { why: Text }
@@ -275,26 +282,42 @@ fn read_code(text: Str, name: Str) -> Code {
 
 fn read_id(text: Str) -> Code { read_code(text, "an order's id") }
 
+fn Action.stock_args(self) -> [Text] {
+  match self {
+    :key(_, how) | :settle(_, how, _) => how.args
+    :report(_) | :hand_over(_) | :retry(_) | :write_off(_) | :reopen(_) => []
+  }
+}
+
 fn run(options: Options) -> u8 {
+  words.check(Env.args().map(word => "{word}"), options.command.stock_args())
   folder = options.journal.path()
   match options.command {
     :report(which) => {
       entries = journal.read(folder).values()
       print_report(if which.open { report.open_orders(entries) } else { entries })
     }
-    :key(file, args, how) => {
+    :key(file, how) => {
       operator = read_code(how.operator, "--operator")
-      program = Program { command: exec.any_program(how.run.setting(), args), timeout: how.timeout }
+      program = Program {
+        command: exec.any_program(how.run.setting(), how.args),
+        timeout: how.timeout,
+      }
+
       key(folder, read_orders(file), program, turn.identify(how.run.setting()), operator)
     }
     :hand_over(id) => change_order(folder, read_id(id), :hand_over)
     :retry(id) => change_order(folder, read_id(id), :retry)
     :write_off(id) => change_order(folder, read_id(id), :write_off)
     :reopen(id) => change_order(folder, read_id(id), :reopen)
-    :settle(id, args, how, sources) => {
+    :settle(id, how, sources) => {
       operator = read_code(how.operator, "--operator")
       from = if sources.from is some(text) { read_numbers(text) } else { none }
-      program = Program { command: exec.any_program(how.run.setting(), args), timeout: how.timeout }
+      program = Program {
+        command: exec.any_program(how.run.setting(), how.args),
+        timeout: how.timeout,
+      }
+
       settle(folder, read_id(id), from, program, turn.identify(how.run.setting()), operator)
     }
   }

@@ -1506,6 +1506,32 @@ test "the stock program gets just what follows --, whatever that looks like" wit
   })
 }
 
+test "an id or a file that begins with a dash follows --, ahead of the stock program's arguments"
+    with scenarios {
+  with_depot(header, () => {
+    write_file("-van.csv", header + "-F1,C100,TEA,1\n")
+    options = "--journal j --operator robot --run stockroom --"
+    expect run_command("key {options} -van.csv d").exit_code == 1
+    expect run_command("settle {options} -F1 d").stdout.contains("settled from 1001")
+    expect run_command("reopen --journal j -- -F1").stdout.contains("clerk: no such product")
+
+    // Any other only does if there's nothing after it.
+    expect run_command("key {options} orders.csv").exit_code == 1
+    (command, first, second) = each(("key", "orders.csv", "van2.csv"), ("settle", "F1", "1003"))
+    expect_no_change(
+      "{command} {options} {first} {second}",
+      "\"{first}\" has to come before -- (see --help)",
+    )
+  })
+}
+
+test "the help says where the stock program's arguments go" with scenarios {
+  with_depot(header, () => {
+    help = run_command("{each("", "key", "settle")} --help").stdout
+    expect help.contains("[ARGS AFTER -- ...]") and not help.contains("[ARGS...]")
+  })
+}
+
 // A small world, so that orders often want the same product, and stock often runs out.
 type Small = Int where 1 <= it <= 9
 type Goods = a | b | c  // The depot has no c.
