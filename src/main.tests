@@ -132,6 +132,16 @@ test "a file that was cut off inside its last number isn't keyed, and the whole 
   })
 }
 
+test "ditto marks in a column of notes don't hide an order" with scenarios {
+  rows = "A,C100,RICE,1,by noon\nB,C100,RICE,2,\"\nC,C100,RICE,3,\"\n"
+  with_depot(
+    "order,customer,product,units,note\n{rows}",
+    () => expect_refused(
+      "line 3: a quoted cell has a line break and 4 or more commas, so it may hide a row"
+    ),
+  )
+}
+
 test "a journal that's missing or damaged isn't reported as empty" with scenarios {
   with_depot(demo_orders, () => {
     expect run_command("report --journal j") == CommandResult {
