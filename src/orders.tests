@@ -157,3 +157,26 @@ test "a file that's cut anywhere inside a line is refused" (units: [Units; 2]) {
     expect parse(file) == whole[..at]
   }
 }
+
+// Notes as a person types them, who doesn't know what a quote means in CSV.
+test "whatever the notes are, each line is read as an order or the file is refused" {
+  (column, ending) = (each(0..=4), each("\n", "\r\n"))
+  notes: List<Text> = ["", "noon", `"`, `"noon`, `12"`, `"noon"`, `""`]
+  for drawn in 0..notes.size.pow(4) {
+    var file = "", has_stray_quote = false
+    for line in 0..4 {
+      note = notes[drawn / notes.size.pow(line) % notes.size]
+      var cells = (if line == 0 { header.trim() } else { "F{line},C1,OIL,1" }).split(',').list()
+      cells.insert(column, note)
+      file += cells.join(",") + ending
+      if note.count(`"`) == 1 { has_stray_quote = true }
+    }
+
+    read = parse(file) catch _ {
+      expect has_stray_quote
+      continue
+    }
+
+    expect read.map(order => order.id) == ["F1", "F2", "F3"]
+  }
+}
