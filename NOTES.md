@@ -39,6 +39,8 @@ None.
   message gives the first repeat's line, the order and the product.
 - A file whose last line has no line break after it is refused whole, since it may have been cut
   off. That goes for a lone heading too. A line break is LF or CR LF.
+- A file is refused whole if any quoted cell, even in the heading, has both a line break and four or
+  more commas. The message gives the line on which its row begins.
 - An order in the journal keeps its units, even if an older build added them up from several rows.
 - A file with a bad row, or with a known id whose order has changed, is refused whole. So is one
   whose heading lacks a column, even if it's empty. A file with just the heading has no orders.

@@ -66,6 +66,19 @@ fn read_units(units: Int, line: Int) -> Units {
     else fail BadRow { line, problem: "an order must have 1 to {max_units} units of a product" }
 }
 
+// Two stray quotes, such as ditto marks, make one cell of all that's between them. If that crosses
+// from one row of five columns to the next, it takes in this many commas.
+const commas_in_hidden_row = 4
+
+fn check_for_hidden_row(cells: [Text], line: Int) {
+  if cells.any(cell => cell.has('\n') and cell.count(",") >= commas_in_hidden_row) {
+    fail BadRow {
+      line,
+      problem: "a quoted cell has a line break and {commas_in_hidden_row} or more commas, so it may hide a row",
+    }
+  }
+}
+
 data Draft { customer: Code, units: Map<Code, Units> = Map() }
 
 spec fn Row.gives(self, id: Code, product: Code, units: Units) -> Bool {
@@ -103,6 +116,7 @@ pub fn parse(text: Str) -> List<Order> {
   }
 
   var drafts = Map<Code, Draft>(), reader = csv.named_reader(text, ',')
+  check_for_hidden_row(reader.names, reader.line)
   reader.rename_columns(name => name.trim().lower_ascii())
 
   // `decode` only looks at the heading when there's a row below it.
@@ -124,6 +138,7 @@ pub fn parse(text: Str) -> List<Order> {
     }
 
     line = reader.line
+    check_for_hidden_row(reader.row, line)
     row = reader.decode<Row>(csv.RecordOptions { trim_cells: true })
     id = read_code(row.order, "order", line)
     customer = read_code(row.customer, "customer", line)

@@ -180,3 +180,17 @@ test "whatever the notes are, each line is read as an order or the file is refus
     expect read.map(order => order.id) == ["F1", "F2", "F3"]
   }
 }
+
+test "a note is only refused if it has both a line break and four commas" {
+  (commas, gap) = (each(0..=5), each(" ", "\n", "\r\n"))
+  note = "\"{",".repeat(commas / 2)}{gap}{",".repeat(commas - commas / 2)}\""
+
+  // The row begins on line 5, and the commas of its other note don't count.
+  earlier = "order,customer,product,units,note,more\n\nF1,C1,OIL,1,\"back\ndoor\",\n"
+  file = "{earlier}F2,C1,OIL,1,\"a, b, c, d, e\",{note}\n"
+  if gap == " " or commas < 4 {
+    expect parse(file).size == 2
+  } else {
+    expect parse(file) fails BadRow { line: 5, .. }
+  }
+}
