@@ -328,6 +328,20 @@ test "a doubtful order that a clerk has retagged is entered again, with a warnin
   })
 }
 
+test "a cut that blanks the warning doesn't hide that an order was entered again" with scenarios {
+  with_depot(header + "F1,C100,RICE,5\n", () => {
+    cut_after(1)
+    by_hand("ann 3 1001 T PHONED A RICE 5 Y R Y X 9")
+    cut_after(2)
+
+    for command in [key_command, "report --journal j"] {
+      result = run_command(command)
+      expect result.exit_code == 0 and result.stderr == ""
+      expect rows_in(result.stdout) == ["F1 C100 K32XC2TLVQV6 1002 RICE 5 5 0 0 entered again"]
+    }
+  })
+}
+
 test "losing the journal doesn't get an order keyed twice" with scenarios {
   with_depot(one_order, () => {
     expect run_command(key_command).exit_code == 0
