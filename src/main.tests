@@ -342,6 +342,23 @@ test "a cut that blanks the warning doesn't hide that an order was entered again
   })
 }
 
+test "whatever fails, and whenever, no order is there twice without the listing saying so"
+    with scenarios {
+  with_depot(header + "F1,C100,RICE,5\n", () => {
+    cut_after(1)
+    by_hand("ann 3 1001 T PHONED A RICE 5 Y R Y X 9")
+    _ = simulate(() => run_command(key_command))
+    power_loss()
+
+    for command in ["report --journal j", key_command, key_command] {
+      listing = run_command(command).stdout
+      if keyed().size > 1 { expect rows_in(listing)[0].ends_with(" entered again") }
+    }
+
+    expect keyed().size == 2
+  })
+}
+
 test "losing the journal doesn't get an order keyed twice" with scenarios {
   with_depot(one_order, () => {
     expect run_command(key_command).exit_code == 0
@@ -1681,7 +1698,8 @@ fn bring_about(event: Event) {
 fn units_in(listing: Str) -> List<Text> {
   listing.lines().filter_map(line => {
     words = line.words().list()
-    if line.starts_with("F") { return "{words[0]} {words[4..9].join(" ")}" }
+    mark = if line.ends_with(" entered again") { " again" } else { "" }
+    if line.starts_with("F") { return "{words[0]} {words[4..9].join(" ")}{mark}" }
     if words.size == 5 and words[0] != "PRODUCT" { words.join(" ") } else { none }
   })
 }
@@ -1873,4 +1891,31 @@ test "so does each run of errands for an order that's left for its customer" wit
   round = Round { cut: 5, then: [:amend(0, :look)] }
   day = Day { round, has_customer: false, releases_all: false, errands }
   check_days([Wanted { order: :f1, goods: :c, units: 5 }], [], [day])
+}
+
+// Nor do they often close or retry one that was entered again.
+test "so does each way for an order that's entered again to end" with scenarios {
+  rows = [Wanted { order: :f1, goods: :a, units: 5 }, Wanted { order: :f1, goods: :c, units: 1 }]
+  untagged = Day {
+    round: Round { cut: 1, then: [:amend(0, :untag)] },
+    has_customer: true,
+    releases_all: false,
+    errands: [(:f1, :retry); 6],
+  }
+
+  again = Day {
+    round: Round { cut: each(1, 2, 5), then: [:amend(0, :look)] },
+    has_customer: each(true, false),
+    releases_all: true,
+    errands: [
+      (:f1, each(Errand.hand_over, :retry)),
+      (:f1, :write_off),
+      (:f1, :reopen),
+      (:f1, :settle([1001])),
+      (:f1, :reopen),
+      (:f1, :retry),
+    ],
+  }
+
+  check_days(rows, [Shelf { pack_size: 2, packs: 9 }], [untagged, again])
 }

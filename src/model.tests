@@ -17,6 +17,7 @@ type Job {
   number: Int? = none,
   closed: Closed? = none,
   was_reopened: Bool = false,
+  is_entered_again: Bool = false,
 }
 
 pub type Model { jobs: Map<Text, Job> }
@@ -36,9 +37,13 @@ fn Job.key(edit self, edit depot: Depot, edit entered_again: List<Text>, saved: 
   tag = tag_for(@id)
   if @fate is :untried | :unconfirmed
       and not depot.orders.any((_, order) => order.reference == tag) {
-    if @fate is :unconfirmed { entered_again.push(@id) }
+    if @fate is :unconfirmed {
+      entered_again.push(@id)
+      @is_entered_again = true
+    }
+
     if not depot.customers.has("C100") {
-      @fate = :no_customer
+      (@fate, @is_entered_again) = (:no_customer, false)
       return
     }
 
@@ -109,12 +114,16 @@ fn Job.columns(self, depot: Depot, code: Str) -> [Int; 4] {
 
 fn row(name: Str, columns: [Int]) -> Text { "{name} {columns.map(units => "{units}").join(" ")}" }
 
-// A row such as "F1 A 9 6 3 0" for each item, and then one such as "A 9 6 3 0" for each product.
+// A row such as "F1 A 9 6 3 0" or "F1 A 9 6 3 0 again" for each item, and then one such as
+// "A 9 6 3 0" for each product.
 pub fn Model.listing(self, depot: Depot) -> List<Text> {
   jobs = @jobs.values()
   var rows = List<Text>()
   for job in jobs {
-    for code, _ in job.units { rows.push(row("{job.id} {code}", job.columns(depot, code))) }
+    mark = if job.is_entered_again { " again" } else { "" }
+    for code, _ in job.units {
+      rows.push(row("{job.id} {code}", job.columns(depot, code)) + mark)
+    }
   }
 
   for code in Set.of(jobs.flat_map(job => job.units.keys())).keys().sorted() {
