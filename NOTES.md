@@ -25,6 +25,7 @@ None.
 14. **`reopen` never starts the stock program, and changes no other order.**
 15. **Only an order's latest closing counts in a listing,** and none does while it's reopened.
 16. **No file, number or row that's given is passed over without a word.**
+17. **No power cut hides that an order was entered again.**
 
 ## Other rules
 - The stock program is taken to show the screens in SCREENS.md. It has to search by reference, show
@@ -55,7 +56,10 @@ None.
   went in and can't be found, if several orders have its tag, or if it was keyed with another journal.
 - If an earlier run began an order, never learned its number, and a search now shows it absent, it's
   entered again. Just before that, a warning on standard error gives its id and customer, since a
-  clerk may have overwritten its tag. The warning doesn't change the listing or the exit code.
+  clerk may have overwritten its tag. From then on, each of its rows has `entered again` at the end
+  of its NOTE, in every listing, even once it's closed or if an older build entered it. Only being
+  left for "no such customer" clears that. It doesn't change the units, the exit code or which orders
+  are listed.
 - A search has failed if its page has anything on it but the list, blank lines and the menu.
 - A partial order that was keyed under another operator name counts as edited by someone else.
 - Any other trouble, such as a failed search, a hang or an order that's in use, leaves that order

@@ -34,6 +34,13 @@ fn find_or_enter(edit session: Session, edit journal: Journal, edit entry: Entry
     (old entry).stage is :waiting or after Session.search(_, _) returned _ { Log.line called }
   }
 
+  // A cut may blank that warning, so the journal has it as entered again first.
+  claim before Session.create(_, _, _) {
+    last Journal.record(_, journaled, _) returned _
+      and journaled.order == (old entry).order
+      and journaled.is_entered_again == ((old entry).stage is :begun)
+  }
+
   // Nothing counts as supplied or shorted here.
   claim before Journal.record(_, _, step) { step is :begin | :open(_) | :leave(_) }
 

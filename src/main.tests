@@ -323,7 +323,7 @@ test "a doubtful order that a clerk has retagged is entered again, with a warnin
 
     result = run_command(key_command)
     expect result.exit_code == 0 and result.stderr == reentry_warning("F1")
-    expect rows_in(result.stdout) == ["F1 C100 K32XC2TLVQV6 1002 RICE 5 5 0 0"]
+    expect rows_in(result.stdout) == ["F1 C100 K32XC2TLVQV6 1002 RICE 5 5 0 0 entered again"]
     expect keyed() == ["C100 released RICE:5/5", "C100 released RICE:5/5"]
   })
 }
@@ -1309,6 +1309,70 @@ test "an older build's retry of a reopened order stands, but there's no other" w
     } else {
       expect keyed() == []
     }
+  })
+}
+
+// As a build that only warned of a second entry wrote it. F1, F3, F4 and F7 were each begun twice
+// in a row, and F6 before and after a retry.
+const twice_begun_journal = """
+  d4df4038 \{"orders":[\{"id":"F1","customer":"C100","items":[\{"product":"BEANS","units":30},\{"product":"RICE","units":5}]},\{"id":"F3","customer":"C999","items":[\{"product":"RICE","units":8}]},\{"id":"F4","customer":"C100","items":[\{"product":"RICE","units":2}]},\{"id":"F5","customer":"C100","items":[\{"product":"RICE","units":7}]},\{"id":"F6","customer":"C999","items":[\{"product":"RICE","units":1}]},\{"id":"F7","customer":"C100","items":[\{"product":"RICE","units":3}]}]}
+  d7df6736 \{"step":["F1","begin"]}
+  d7df6736 \{"step":["F1","begin"]}
+  94e17c3f \{"step":["F1",\{"open":1002}]}
+  0f3cace3 \{"step":["F1",\{"answer":\{"keyed":\{"product":"BEANS","pack_size":12,"packs":2,"allocated":2}}}]}
+  8e4e1927 \{"step":["F1",\{"answer":\{"keyed":\{"product":"RICE","pack_size":1,"packs":5,"allocated":5}}}]}
+  0af049c7 \{"step":["F1","finish"]}
+  3be4f9a9 \{"step":["F3","begin"]}
+  3be4f9a9 \{"step":["F3","begin"]}
+  9a342ea7 \{"step":["F3",\{"leave":"unknown_customer"}]}
+  4f7c1026 \{"step":["F4","begin"]}
+  4f7c1026 \{"step":["F4","begin"]}
+  d4d95c49 \{"step":["F5","begin"]}
+  a3478eb9 \{"step":["F6","begin"]}
+  770cfd98 \{"step":["F6",\{"leave":"unknown_customer"}]}
+  594c7ffa \{"listed":["F1","F3","F6"]}
+  80400612 \{"step":["F6","retry"]}
+  a3478eb9 \{"step":["F6","begin"]}
+  38e2c2d6 \{"step":["F7","begin"]}
+  38e2c2d6 \{"step":["F7","begin"]}
+  fd1c58a3 \{"step":["F7",\{"leave":"handed_over"}]}
+  7befdead \{"step":["F7",\{"close":"written_off"}]}
+
+  """
+
+test "the orders that an older build entered again are listed as such" with scenarios {
+  with_depot(header, () => {
+    write_file("j/orders.journal", twice_begun_journal)
+    expect_listing("report --journal j", 3, """
+      ORDER  CUSTOMER  TAG           NUMBER  PRODUCT  ORDERED  SUPPLIED  SHORTED  UNRESOLVED  NOTE
+      F1     C100      K32XC2TLVQV6  1002    BEANS         30        24        6           0  6 over whole packs of 12, entered again
+      F1     C100      K32XC2TLVQV6  1002    RICE           5         5        0           0  entered again
+      F3     C999      KPSLOWAWMS5I  -       RICE           8         0        0           8  clerk: no such customer
+      F4     C100      KAFNXSE2HAGK  -       RICE           2         0        0           2  pending: may be partly keyed, entered again
+      F5     C100      KNTJI5UZKX5Z  -       RICE           7         0        0           7  pending: may be partly keyed
+      F6     C999      KDQAD5MTKUAD  -       RICE           1         0        0           1  pending: may be partly keyed
+      F7     C100      K3FVW5R27JY2  -       RICE           3         0        3           0  written off, entered again
+
+      PRODUCT  ORDERED  SUPPLIED  SHORTED  UNRESOLVED
+      BEANS         30        24        6           0
+      RICE          26         5        3          18
+
+      """)
+  })
+}
+
+test "so is one that it had begun, and that never went in" with scenarios {
+  with_depot(header + "F1,C100,RICE,5\n", () => {
+    write_file("j/orders.journal", old_journal.lines()[..2].join("\n") + "\n")
+    listing = """
+      ORDER  CUSTOMER  TAG           NUMBER  PRODUCT  ORDERED  SUPPLIED  SHORTED  UNRESOLVED  NOTE
+      F1     C100      K32XC2TLVQV6  1001    RICE           5         5        0           0  entered again
+
+      PRODUCT  ORDERED  SUPPLIED  SHORTED  UNRESOLVED
+      RICE           5         5        0           0
+
+      """
+    expect_listing(key_command, 0, listing, reentry_warning("F1"))
   })
 }
 

@@ -50,6 +50,7 @@ pub type Entry {
   pub readonly stage: Stage = :waiting,
   pub readonly number: Int? = none,
   pub readonly answers: List<Answer> = [],
+  pub readonly is_entered_again: Bool = false,  // An earlier try may have gone in too.
   pub readonly closing: Closing? = none,
   pub readonly was_closed: Bool = false,  // It stays true once the order is reopened.
   pub readonly is_listed: Bool = false,   // A run has printed how the order ended.
@@ -62,6 +63,7 @@ pub type Entry {
   claim if @is_listed or @closing is not none { @stage is :finished | :left(_) }
   claim if @closing is some(closing) { closing.is_for(@order) }
   claim if @closing is not none { @was_closed }
+  claim if @stage is :waiting | :left(:unknown_customer) { not @is_entered_again }
   claim if @closing is not none { @stage is :left(_) or @answers.has(:unknown_product) }
 
 pub data Tally { supplied: Int = 0, shorted: Int = 0, unresolved: Int = 0 }
@@ -116,6 +118,12 @@ pub fn Entry.lines(self) -> List<Line> {
   @answers.filter_map(answer => if answer is :keyed(line) { line } else { none })
 }
 
+// An order is entered again from when it's begun a second time, until it's left for its customer.
+spec fn is_entered_again_after(entry: Entry, step: Step) -> Bool {
+  step is not :leave(:unknown_customer)
+    and (entry.is_entered_again or (step is :begin and entry.stage is :begun))
+}
+
 // Fails, and changes nothing, if the step can't come next.
 pub fn Entry.apply(edit self, step: Step) {
   claim @order == old @order
@@ -162,6 +170,7 @@ pub fn Entry.apply(edit self, step: Step) {
     step is :retry and (old self).stage is :left(:unknown_customer) and (old self).number is none
   }
 
+  claim if succeeds { @is_entered_again == is_entered_again_after(old self, step) }
   claim if succeeds and step is :retry { self == Entry(@order) }
   claim if succeeds and step is :answer(answer) {
     @answers == old @answers + [answer]
@@ -170,12 +179,16 @@ pub fn Entry.apply(edit self, step: Step) {
   }
 
   match step {
-    :begin if @stage is :waiting | :begun => @stage = :begun
+    :begin if @stage is :waiting => @stage = :begun
+    :begin if @stage is :begun => @is_entered_again = true
     :open(number) if @stage is :begun => (@stage, @number) = (:opened, number)
     :answer(answer) if @stage is :opened and @next_item() is some(item) and answer.is_for(item) =>
       @answers.push(answer)
     :finish if @stage is :opened and @next_item() is none => @stage = :finished
-    :leave(reason) if not @has_ended() => @stage = :left(reason)
+    :leave(reason) if not @has_ended() => {
+      @stage = :left(reason)
+      if reason is :unknown_customer { @is_entered_again = false }
+    }
     :retry if @can_retry() => (@stage, @is_listed) = (:waiting, false)
     :close(closing) if @needs_clerk() and closing.is_for(@order) =>
       (@closing, @was_closed, @is_listed) = (closing, true, false)
@@ -188,6 +201,7 @@ pub fn Entry.apply(edit self, step: Step) {
 // reopened, and such a retry stands.
 pub fn Entry.read_back(edit self, step: Step) {
   claim if old @was_closed { @was_closed }
+  claim if succeeds { @is_entered_again == is_entered_again_after(old self, step) }
   claim if (old self).has_ended() and not @has_ended() {
     step is :retry
       and (old self).stage is :left(:unknown_customer)

@@ -146,7 +146,7 @@ fn totals_of(entries: [Entry]) -> List<Row> {
 }
 
 // Says why the item at this position wasn't supplied in full.
-fn note(entry: Entry, at: Size) -> Text {
+fn explanation(entry: Entry, at: Size) -> Text {
   if entry.closing is some(closing) and entry.is_clerk_row(at) {
     units = entry.order.items[at].units
     if closing is :settled(_, sent) and sent[at] > units {
@@ -176,6 +176,14 @@ fn note(entry: Entry, at: Size) -> Text {
       }
     }
   }
+}
+
+fn note(entry: Entry, at: Size) -> Text {
+  claim if entry.is_entered_again { result.ends_with("entered again") }
+
+  why = explanation(entry, at)
+  if not entry.is_entered_again { return why }
+  if why.is_empty() { "entered again" } else { "{why}, entered again" }
 }
 
 const headings: List<Text> = ["PRODUCT", "ORDERED", "SUPPLIED", "SHORTED", "UNRESOLVED"]

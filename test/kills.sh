@@ -1,6 +1,6 @@
 #!/bin/sh
 # Keys a day's orders twice: once undisturbed, and once with the driver killed again and again. The
-# stock program's records and the report have to come out the same.
+# stock program's records and the report's units have to come out the same.
 set -eu
 
 orders=${ORDERS:-40}
@@ -46,5 +46,10 @@ done
 echo "killed $kills times"
 [ "$kills" -gt 0 ]
 cmp calm/depot.json rough/depot.json
-diff calm/report rough/report
+
+# The one difference is the note on an order that was begun, killed before it went in, and begun again.
+sed -n 's/.*"step":\["\(.*\)","begin"\]}$/\1/p' rough/journal/orders.journal | sort | uniq -d > again
+awk 'FILENAME == "again" { again[$1]; next }
+  $1 in again { $0 = $0 (NF > 9 ? ", " : "  ") "entered again" }
+  { print }' again calm/report | diff - rough/report
 [ "$(grep -o '"reference"' rough/depot.json | wc -l)" -eq "$orders" ]
