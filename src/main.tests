@@ -682,6 +682,26 @@ test "an order that's handed over is never keyed again, however far it had got" 
   })
 }
 
+test "a hand-over that's lost with the journal's end can be repeated before anything is keyed"
+    with scenarios {
+  with_depot(header + "F4,C100,RICE,2\n", () => {
+    cut_after(1)
+    expect run_command("hand-over F4 --journal j").exit_code == 0
+    by_hand("ann 3 1001 T PHONED A RICE 2 Y R Y X 9")
+    whole = read_file_bytes("j/orders.journal") else panic("it was written")
+    write_file("j/orders.journal", whole[..whole.size - 3])
+
+    result = run_command(key_command)
+    expect keyed() == ["C100 released RICE:2/2"]
+    expect result.exit_code == 3 and result.stderr == damage_warning(46)
+    expect rows_in(result.stdout)
+      == ["F4 C100 KAFNXSE2HAGK - RICE 2 0 0 2 pending: may be partly keyed"]
+
+    expect run_command("hand-over F4 --journal j").exit_code == 0
+    expect run_command(key_command).exit_code == 1 and keyed() == ["C100 released RICE:2/2"]
+  })
+}
+
 test "only a pending order can be handed over" with scenarios {
   with_depot(demo_orders, () => {
     expect run_command(key_command).exit_code == 1
