@@ -42,6 +42,14 @@ claim never uses keying.key_order except [keying.key_all]
 // The journal is only cut short by the function whose claim says that it warns first.
 claim never uses io.Appender.cut_to except [journal.open]
 
+// What's cut off may be a clerk's command that kept an order from being keyed, so no run that has
+// cut anything off goes on to key.
+claim before keying.key_all(_, _, _, _, _) {
+  last io.File.read_all returned contents
+    and last io.Appender.cut_to(_, kept) returned _
+    and kept == contents.size
+}
+
 // An order only counts as listed if `key` has journaled that.
 claim never uses progress.Entry.mark_listed except [journal.replay]
 claim never uses journal.Journal.record_listing except [key]
