@@ -11,7 +11,8 @@ None.
    add up to the units ordered.
 4. **An order that someone else has since edited is left alone.**
 5. **No order is forgotten.** Whenever the power fails, running the same command again finishes the
-   work, or names what a clerk has to look at.
+   work, or names what a clerk has to look at. That takes one more run if the first drops a torn or
+   damaged end of the journal.
 6. **What's listed as supplied really went in.**
 7. **An order is keyed with just the units that one row gives for each product.**
 8. **Nothing is dropped from the journal without a warning.**
@@ -96,9 +97,13 @@ None.
 - A run that was killed or lost power keeps nobody out once its stock program has gone. `report`
   never waits.
 - A torn or damaged end of the journal is dropped, with a warning on standard error that gives its
-  size. The warning doesn't change the exit code. `report` leaves the file as it is. The other
-  commands warn and then cut the end off, even if they go on to refuse the order. Since `report`
-  never waits, it could also take a record that a run is writing at that instant for a torn one.
+  size. It says that a `hand-over` or another clerk's command may be lost, and to repeat those before
+  running the latest files again. `report` leaves the file as it is. The other commands warn and
+  then cut the end off, even if they go on to refuse the order. Since `report` never waits, it could
+  also take a record that a run is writing at that instant for a torn one.
+- A `key` that drops the journal's end journals its file's orders and lists as usual, but doesn't
+  start the stock program. So it exits with 3 if anything is pending, and the next run goes on. If
+  a clerk's command dropped the end, no `key` is held back.
 - Damage with a record after it stops the program. The journal can then be moved aside, and each
   unfinished file run again. The orders that already went in will be left for a clerk. The new
   journal doesn't know what was handed over or closed, so take those orders out of the files first.

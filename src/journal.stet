@@ -13,7 +13,11 @@ import ./progress { Entry, Step }
 pub type Entries = Map<Text, Entry>
 
 // `disk` is the journal's folder, or none if its file system can't be flushed as a whole.
-pub unique type Journal { file: io.Appender, disk: io.Folder? }
+pub unique type Journal {
+  file: io.Appender,
+  disk: io.Folder?,
+  pub readonly has_dropped_end: Bool,  // Opening it cut off a torn or damaged end.
+}
 
 pub data Damaged { line: Int }
 
@@ -102,7 +106,7 @@ fn replay(contents: [u8]) -> (Entries, Size) {
 
   if end < contents.size {
     Log.line(
-      "keyonce: the journal's end is torn or damaged, so its last {contents.size - end} bytes are dropped. Run the latest files again."
+      "keyonce: the journal's end is torn or damaged, so its last {contents.size - end} bytes are dropped. A hand-over or another clerk's command may be lost, so repeat those before running the latest files again."
     )
   }
 
@@ -151,20 +155,28 @@ pub fn open(folder: Path) -> (Journal, Entries) {
       and (kept == contents.size or after io.File.read_all(_, _) returned _ { Log.line called })
   }
 
+  claim if succeeds {
+    last io.File.read_all returned contents
+      and last io.Appender.cut_to(_, kept) returned _
+      and result.0.has_dropped_end == (kept != contents.size)
+  }
+
   // Flushing is only given up where the system says that it isn't supported.
   claim if succeeds {
     if result.0.disk is none { cannot_flush() } else { has_flushed() }
   }
 
   var file = io.open_appender(file_in(folder))
-  (entries, end) = replay(file.file.read_all())
+  contents = file.file.read_all()
+  (entries, end) = replay(contents)
+  has_dropped_end = end < contents.size
   file.cut_to(end)
   file.sync()  // The last run may have been killed between a write and its sync.
 
   disk = io.Folder.open_to_edit(folder)
-  if flush(disk) { return (Journal { file, disk }, entries) }
+  if flush(disk) { return (Journal { file, disk, has_dropped_end }, entries) }
   Log.line("keyonce: this disk can't be flushed, so the stock program has to sync its own files")
-  (Journal { file, disk: none }, entries)
+  (Journal { file, disk: none, has_dropped_end }, entries)
 }
 
 spec fn has_written_and_synced() -> Bool {

@@ -166,7 +166,8 @@ fn tags_to_list(entries: Entries, batch: [Order]) -> Set<Text> {
 }
 
 // Keys and lists the batch, and any other order whose outcome no run has listed yet. It also lists
-// all that's left for a clerk. Returns the exit code.
+// all that's left for a clerk. If the journal's end is dropped, it keys nothing, so that a clerk
+// can first repeat what was lost. Returns the exit code.
 fn key(folder: Path, batch: [Order], program: Program, program_id: Str, operator: Code) -> u8 {
   claim before journal.open(opened) {
     opened == folder and turn.wait_for(folder, program_id) returned _
@@ -187,10 +188,18 @@ fn key(folder: Path, batch: [Order], program: Program, program_id: Str, operator
 
   claim if succeeds { last print_report returned code and code == result }
   claim before print_report(printed) {
-    last tags_to_list returned tags and any keying.key_all(_, keyed, _, _, _) returned _ {
-      printed == keyed.filter_map((tag, entry) => if tags.has(tag) { entry } else { none })
-    }
+    last tags_to_list(seen, _) returned tags
+      and if any journal.open(_) returned opened { opened.0.has_dropped_end } {
+        printed == seen.filter_map((tag, entry) => if tags.has(tag) { entry } else { none })
+      } else {
+        any keying.key_all(_, keyed, _, _, _) returned _ {
+          printed == keyed.filter_map((tag, entry) => if tags.has(tag) { entry } else { none })
+        }
+      }
   }
+
+  // The stock program is only started to key.
+  claim never uses programs except [keying.key_all]
 
   // If the power fails or the output is lost, the next run lists the orders.
   claim before journal.Journal.record_listing(_, printed) { print_report(printed) returned _ }
@@ -200,7 +209,9 @@ fn key(folder: Path, batch: [Order], program: Program, program_id: Str, operator
   writer.accept(edit entries, batch)
 
   listed = tags_to_list(entries, batch)
-  keying.key_all(edit writer, edit entries, program, our_turn, operator)
+  if not writer.has_dropped_end {
+    keying.key_all(edit writer, edit entries, program, our_turn, operator)
+  }
 
   listing = entries.filter_map((tag, entry) => if listed.has(tag) { entry } else { none })
   exit_code = print_report(listing)

@@ -156,7 +156,7 @@ test "a journal that's missing or damaged isn't reported as empty" with scenario
 }
 
 fn damage_warning(size: Int) -> Text {
-  "keyonce: the journal's end is torn or damaged, so its last {size} bytes are dropped. Run the latest files again.\n"
+  "keyonce: the journal's end is torn or damaged, so its last {size} bytes are dropped. A hand-over or another clerk's command may be lost, so repeat those before running the latest files again.\n"
 }
 
 test "a journal that's zeros from byte 100 on gets a warning from both commands" with scenarios {
@@ -468,10 +468,23 @@ test "a power cut before the listing doesn't hide another file's order from the 
   })
 }
 
+// Runs `key` after a failure. If that tore the journal's end, the run has to warn of it and key
+// nothing, and there's one more.
+fn key_after_failure() -> CommandResult {
+  stock = records()
+  first = run_command(key_command)
+  if not first.stderr.contains("the journal's end is torn") { return first }
+
+  expect records() == stock
+  expect (first.exit_code == 3) == first.stdout.contains("pending")
+  second = run_command(key_command)
+  CommandResult { ..second, stdout: first.stdout + second.stdout }
+}
+
 test "whatever fails, and whenever, running it again keys the order once" with scenarios {
   with_depot(one_order, () => {
     _ = simulate(() => run_command(key_command))
-    expect run_command(key_command).exit_code == 0
+    expect key_after_failure().exit_code == 0
     expect keyed() == one_order_keyed
   })
 }
@@ -480,7 +493,7 @@ test "the same holds if it fails again while it recovers" with scenarios {
   with_depot(one_order, () => {
     cut_after(2)
     _ = simulate(() => run_command(key_command))
-    expect run_command(key_command).exit_code == 0
+    expect key_after_failure().exit_code == 0
     expect keyed() == one_order_keyed
   })
 }
@@ -499,7 +512,7 @@ test "whatever fails, and whichever file comes next, some run lists how each ord
     interrupted = simulate(() => run_command(key_command))
 
     write_file("orders.csv", header + "{each("F2", "F3")},C999,RICE,1\n")
-    listed = rows_in(interrupted.stdout) + rows_in(run_command(key_command).stdout)
+    listed = rows_in(interrupted.stdout) + rows_in(key_after_failure().stdout)
     for row in rows_in(run_command("report --journal j").stdout) {
       expect listed.has(row) and not row.contains("pending")
     }
@@ -699,6 +712,38 @@ test "a hand-over that's lost with the journal's end can be repeated before anyt
 
     expect run_command("hand-over F4 --journal j").exit_code == 0
     expect run_command(key_command).exit_code == 1 and keyed() == ["C100 released RICE:2/2"]
+  })
+}
+
+test "a run that drops the journal's end journals and lists its file, and the next keys it"
+    with scenarios {
+  file = """
+    order,customer,product,units,note
+    F1,C100,RICE,5,"Unit 2, Mill Lane,
+    back door, ring first"
+    F8,C200,OIL,6,"a, b, c, d, e"
+
+    """
+  with_depot(file, () => {
+    torn = `f8a056ed {"step":["F1",{"leave":"handed_over"}`
+    write_file("j/orders.journal", "{old_journal.lines()[0]}\n{torn}")
+    listing = """
+      ORDER  CUSTOMER  TAG           NUMBER  PRODUCT  ORDERED  SUPPLIED  SHORTED  UNRESOLVED  NOTE
+      F1     C100      K32XC2TLVQV6  -       RICE           5         0        0           5  pending: not keyed yet
+      F8     C200      KUONW4UIR7LC  -       OIL            6         0        0           6  pending: not keyed yet
+
+      PRODUCT  ORDERED  SUPPLIED  SHORTED  UNRESOLVED
+      OIL            6         0        0           6
+      RICE           5         0        0           5
+
+      """
+    expect_listing(key_command, 3, listing, damage_warning(torn.size))
+    expect_listing("report --journal j", 3, listing)
+    expect keyed() == []
+
+    result = run_command(key_command)
+    expect result.exit_code == 0 and result.stderr == ""
+    expect keyed() == ["C100 released RICE:5/5", "C200 released OIL:1/1"]
   })
 }
 

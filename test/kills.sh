@@ -36,10 +36,12 @@ key calm 0
 kills=0
 while :; do
   code=0
-  key rough "$((2 + kills + kills * kills / 20))e-3" || code=$?
+  key rough "$((2 + kills + kills * kills / 20))e-3" 2> err || code=$?
   if [ "$code" = 0 ]; then break; fi
+  # A kill can tear a record, and the run that drops it keys nothing.
+  if [ "$code" = 3 ] && grep -q "the journal's end is torn" err; then continue; fi
   # `timeout` gives 124 in place of 137 if the driver exited just as its time ran out.
-  [ "$code" = 137 ] || [ "$code" = 124 ] || { echo "exit code $code after $kills kills"; exit 1; }
+  [ "$code" = 137 ] || [ "$code" = 124 ] || { echo "exit code $code after $kills kills: $(cat err)"; exit 1; }
   kills=$((kills + 1))
 done
 
