@@ -1,7 +1,11 @@
 # Notes
 
 ## Open questions
-None.
+- **Should `key` hold back until someone has seen the warning of a damaged end?** Today only the
+  `key` that drops the end holds back. If a cut blanks its screen, or a script runs it again on exit
+  code 3, the next run keys an order whose hand-over was lost.
+- **Should a refused `retry` leave a damaged end in place?** A refusal is to change nothing, but a
+  clerk's command warns and cuts the end off before it looks at the order. Today it still does.
 
 ## Rules that must always hold
 1. **No order goes in twice.** An order is entered only after a successful search shows that it's
