@@ -5,6 +5,7 @@ import server/scenarios {
   CommandResult, becomes_true, power_loss, read_file, read_file_bytes, remove_file, run_command,
   start_command, wait, write_file,
 }
+import ./end_to_end/support/listing { ids_in, rows_in, totals_in, units_in }
 import ./model { Model }
 import ./scripted
 import ./stockroom/depot { Depot, Line, Product, Status }
@@ -387,12 +388,6 @@ test "an order that a clerk has open waits, and doesn't hold up the others" with
   })
 }
 
-// The id at the start of each of the listing's rows for an order.
-fn ids_in(listing: Str) -> List<Text> {
-  listing.lines()
-    .filter_map(line => if line.starts_with("F") { copy line.cut(' ').0 } else { none })
-}
-
 test "a run lists its file's orders, the pending ones and the clerk's, and report lists them all"
     with scenarios {
   with_depot(header + "F1,C100,RICE,1\nF2,C999,RICE,1\nF3,C100,RICE,1\n", () => {
@@ -496,12 +491,6 @@ test "the same holds if it fails again while it recovers" with scenarios {
     expect key_after_failure().exit_code == 0
     expect keyed() == one_order_keyed
   })
-}
-
-// The listing's rows for orders, without their padding.
-fn rows_in(listing: Str) -> List<Text> {
-  listing.lines()
-    .filter_map(line => if line.starts_with("F") { line.words().list().join(" ") } else { none })
 }
 
 test "whatever fails, and whichever file comes next, some run lists how each order ended"
@@ -1755,7 +1744,7 @@ test "after any cuts, the depot and the report agree with a plain model" (
 
     result = run_command(key_command)
     expect result.exit_code == if rows.any(row => row.goods is :c) { 1 } else { 0 }
-    listed = result.stdout.lines().map(line => line.words().list().join(" "))
+    (listed, totals) = (rows_in(result.stdout), totals_in(result.stdout))
     in_depot = records().orders.values()
     expect in_depot.size == OrderId.all.count(id => rows.any(row => row.order == id))
     expect in_depot.all(order => order.status is not :open)
@@ -1783,9 +1772,9 @@ test "after any cuts, the depot and the report agree with a plain model" (
       if ordered == 0 { continue }
       if shelves.get(Int(goods)) is some(shelf) {
         supplied = min(packs_wanted, shelf.packs) * shelf.pack_size
-        expect listed.has("{code} {ordered} {supplied} {ordered - supplied} 0")
+        expect totals.has("{code} {ordered} {supplied} {ordered - supplied} 0")
       } else {
-        expect listed.has("{code} {ordered} 0 0 {ordered}")
+        expect totals.has("{code} {ordered} 0 0 {ordered}")
       }
     }
   })
@@ -1821,16 +1810,6 @@ fn bring_about(event: Event) {
     :toggle_index =>
       change_records((edit depot) => depot.is_index_damaged = not depot.is_index_damaged)
   }
-}
-
-// The listing's rows, with just the columns that the model has.
-fn units_in(listing: Str) -> List<Text> {
-  listing.lines().filter_map(line => {
-    words = line.words().list()
-    mark = if line.ends_with(" entered again") { " again" } else { "" }
-    if line.starts_with("F") { return "{words[0]} {words[4..9].join(" ")}{mark}" }
-    if words.size == 5 and words[0] != "PRODUCT" { words.join(" ") } else { none }
-  })
 }
 
 fn run_beside(edit model: Model, cut: Int?) {
