@@ -2,14 +2,16 @@
 import json
 import tasks
 import server/scenarios {
-  CommandResult, becomes_true, power_loss, read_file, read_file_bytes, remove_file, run_command,
-  start_command, wait, write_file,
+  CommandResult, HostProcess, becomes_true, power_loss, read_file, read_file_bytes, remove_file,
+  run_command, start_command, wait, write_file,
 }
 import ./end_to_end/support/listing { ids_in, rows_in, totals_in, units_in }
 import ./model { Model }
 import ./scripted
-import ./stockroom/depot { Depot, Line, Product, Status }
+import ./stockroom/depot { Depot, Line, Product, Quantity, Status }
 import ./stockroom/main as stockroom
+
+with scenarios
 
 const demo_depot: [u8] = embed "../demo/depot.json"
 const demo_orders: [u8] = embed "../demo/orders.csv"
@@ -58,7 +60,7 @@ const demo_report = """
 
   """
 
-test "orders are keyed and listed, and running it again changes nothing" with scenarios {
+test "orders are keyed and listed, and running it again changes nothing" {
   with_depot(demo_orders, () => {
     for command in [key_command, key_command, "report --journal j"] {
       expect run_command(command) == CommandResult { exit_code: 1, stdout: demo_report }
@@ -67,14 +69,14 @@ test "orders are keyed and listed, and running it again changes nothing" with sc
   })
 }
 
-test "an order in which nothing can be keyed is canceled" with scenarios {
+test "an order in which nothing can be keyed is canceled" {
   with_depot(header + "F1,C100,BEANS,11\n", () => {
     expect run_command(key_command).exit_code == 0
     expect keyed() == ["C100 canceled"]
   })
 }
 
-test "the widest fields, and codes that look like keys, are keyed as they are" with scenarios {
+test "the widest fields, and codes that look like keys, are keyed as they are" {
   code = each("ABCDEFGHIJ-_./012345", "Y", "X", "9", "MORE")
   with_depot(header + "{code},{code},{code},999999\n", () => {
     change_records((edit depot) => {
@@ -88,7 +90,7 @@ test "the widest fields, and codes that look like keys, are keyed as they are" w
   })
 }
 
-test "a file with a mistake in it is refused before anything is keyed" with scenarios {
+test "a file with a mistake in it is refused before anything is keyed" {
   with_depot(header + "F1,C100,RICE,1\n", () => {
     expect run_command(key_command).exit_code == 0
     (row, message) = each(
@@ -110,7 +112,7 @@ fn expect_refused(message: Str) {
   expect keyed() == [] and read_file("j/orders.journal") is none
 }
 
-test "an order that's in a file twice isn't doubled" with scenarios {
+test "an order that's in a file twice isn't doubled" {
   twice = "F1,C100,RICE,5\nF1,C100,BEANS,24\n"
   (rows, line) =
     each(("{twice}F2,C200,RICE,1\n{twice}", 5), ("F1,C100,RICE,5\nf1,c100, rice ,3\n", 3))
@@ -121,8 +123,7 @@ test "an order that's in a file twice isn't doubled" with scenarios {
   )
 }
 
-test "a file that was cut off inside its last number isn't keyed, and the whole one then is"
-    with scenarios {
+test "a file that was cut off inside its last number isn't keyed, and the whole one then is" {
   cut = header + "F1,C100,BEANS,24\nF2,C200,RICE,1\nF1,C100,RICE,3"
   with_depot(cut, () => {
     expect_refused("line 4: there's no line break at its end, so the file may have been cut off")
@@ -133,7 +134,7 @@ test "a file that was cut off inside its last number isn't keyed, and the whole 
   })
 }
 
-test "ditto marks in a column of notes don't hide an order" with scenarios {
+test "ditto marks in a column of notes don't hide an order" {
   rows = "A,C100,RICE,1,by noon\nB,C100,RICE,2,\"\nC,C100,RICE,3,\"\n"
   with_depot(
     "order,customer,product,units,note\n{rows}",
@@ -143,7 +144,7 @@ test "ditto marks in a column of notes don't hide an order" with scenarios {
   )
 }
 
-test "a journal that's missing or damaged isn't reported as empty" with scenarios {
+test "a journal that's missing or damaged isn't reported as empty" {
   with_depot(demo_orders, () => {
     expect run_command("report --journal j") == CommandResult {
       exit_code: 2,
@@ -160,7 +161,7 @@ fn damage_warning(size: Int) -> Text {
   "keyonce: the journal's end is torn or damaged, so its last {size} bytes are dropped. A hand-over or another clerk's command may be lost, so repeat those before running the latest files again.\n"
 }
 
-test "a journal that's zeros from byte 100 on gets a warning from both commands" with scenarios {
+test "a journal that's zeros from byte 100 on gets a warning from both commands" {
   with_depot(demo_orders, () => {
     expect run_command(key_command).exit_code == 1
     whole = read_file_bytes("j/orders.journal") else panic("it was written")
@@ -190,7 +191,7 @@ const old_journal = """
 
   """
 
-test "an old journal still opens, and a torn end adds only the warning" with scenarios {
+test "an old journal still opens, and a torn end adds only the warning" {
   with_depot(header, () => {
     torn = each(0, 40)
     write_file("j/orders.journal", concat([old_journal, List.filled(torn, u8(0))]))
@@ -220,6 +221,22 @@ fn by_hand(words: Str) {
   expect run_command("d", input: typed, program: "stockroom").exit_code == 0
 }
 
+// The next time that the stock program is started, it ends without showing anything.
+fn end_next_stock_program() { Exec.register_once("stockroom", exec.Script { steps: [] }) }
+
+// The next time that it's started, it shows REINDEXING and never gives a prompt.
+fn hang_next_stock_program() {
+  Exec.register_once("stockroom", exec.Script { steps: [:stdout("REINDEXING"), :sleep(1h)] })
+}
+
+// Returns a run that's waiting for a hung stock program, and so holds both of its locks.
+fn start_hung_run(command: Str) -> HostProcess {
+  hang_next_stock_program()
+  stuck = start_command(command)
+  wait(1s)
+  stuck
+}
+
 fn change_records(change: fn(edit Depot)) {
   var changed = records()
   change(edit changed)
@@ -239,7 +256,7 @@ fn expect_left_alone(exit_code: Int, note: Str) {
     """)
 }
 
-test "a change that went in unconfirmed isn't made again" with scenarios {
+test "a change that went in unconfirmed isn't made again" {
   with_depot(one_order, () => {
     cut_after(each(1..=4))
     expect run_command(key_command).exit_code == 0
@@ -247,7 +264,7 @@ test "a change that went in unconfirmed isn't made again" with scenarios {
   })
 }
 
-test "an order gets there even if the power fails after every change" with scenarios {
+test "an order gets there even if the power fails after every change" {
   with_depot(one_order, () => {
     for _ in 0..4 { cut_after(1) }
     expect run_command(key_command).exit_code == 0
@@ -255,7 +272,7 @@ test "an order gets there even if the power fails after every change" with scena
   })
 }
 
-test "a doubtful order that never went in is entered, but only after a search" with scenarios {
+test "a doubtful order that never went in is entered, but only after a search" {
   with_depot(one_order, () => {
     cut_after(1)
     change_records((edit depot) => {
@@ -271,7 +288,7 @@ test "a doubtful order that never went in is entered, but only after a search" w
   })
 }
 
-test "a doubtful line keeps the pack size that it was keyed with" with scenarios {
+test "a doubtful line keeps the pack size that it was keyed with" {
   with_depot(one_order, () => {
     cut_after(2)
     change_records((edit depot) => for _, edit product in depot.products { product.pack_size = 2 })
@@ -284,7 +301,7 @@ test "a doubtful line keeps the pack size that it was keyed with" with scenarios
   })
 }
 
-test "an order that a clerk has edited is left alone" with scenarios {
+test "an order that a clerk has edited is left alone" {
   with_depot(one_order, () => {
     cut_after(each(1..=4))
     by_hand("ann 3 1001 {each("A RICE 5 Y", "A OIL 1 Y", "D BEANS Y", "R Y", "C Y")} X 9")
@@ -292,7 +309,7 @@ test "an order that a clerk has edited is left alone" with scenarios {
   })
 }
 
-test "so is one that was edited under the driver's own name" with scenarios {
+test "so is one that was edited under the driver's own name" {
   with_depot(one_order, () => {
     cut_after(3)
     by_hand("robot 3 1001 {each("A RICE 5 Y", "A OIL 1 Y", "D BEANS Y", "C Y")} X 9")
@@ -300,7 +317,7 @@ test "so is one that was edited under the driver's own name" with scenarios {
   })
 }
 
-test "an order whose tag was removed or copied isn't entered again" with scenarios {
+test "an order whose tag was removed or copied isn't entered again" {
   with_depot(one_order, () => {
     cut_after(2)
     (words, note) = each(
@@ -317,7 +334,7 @@ fn reentry_warning(id: Str) -> Text {
   "keyonce: order {id} for C100 is being entered again, since an earlier run began it and its tag can't be found. Check that it isn't there under another reference.\n"
 }
 
-test "a doubtful order that a clerk has retagged is entered again, with a warning" with scenarios {
+test "a doubtful order that a clerk has retagged is entered again, with a warning" {
   with_depot(header + "F1,C100,RICE,5\n", () => {
     cut_after(1)
     by_hand("ann 3 1001 T PHONED A RICE 5 Y R Y X 9")
@@ -329,7 +346,7 @@ test "a doubtful order that a clerk has retagged is entered again, with a warnin
   })
 }
 
-test "a cut that blanks the warning doesn't hide that an order was entered again" with scenarios {
+test "a cut that blanks the warning doesn't hide that an order was entered again" {
   with_depot(header + "F1,C100,RICE,5\n", () => {
     cut_after(1)
     by_hand("ann 3 1001 T PHONED A RICE 5 Y R Y X 9")
@@ -343,8 +360,7 @@ test "a cut that blanks the warning doesn't hide that an order was entered again
   })
 }
 
-test "whatever fails, and whenever, no order is there twice without the listing saying so"
-    with scenarios {
+test "whatever fails, and whenever, no order is there twice without the listing saying so" {
   with_depot(header + "F1,C100,RICE,5\n", () => {
     cut_after(1)
     by_hand("ann 3 1001 T PHONED A RICE 5 Y R Y X 9")
@@ -360,7 +376,7 @@ test "whatever fails, and whenever, no order is there twice without the listing 
   })
 }
 
-test "losing the journal doesn't get an order keyed twice" with scenarios {
+test "losing the journal doesn't get an order keyed twice" {
   with_depot(one_order, () => {
     expect run_command(key_command).exit_code == 0
     remove_file("j/orders.journal")
@@ -368,7 +384,7 @@ test "losing the journal doesn't get an order keyed twice" with scenarios {
   })
 }
 
-test "an order that a clerk has open waits, and doesn't hold up the others" with scenarios {
+test "an order that a clerk has open waits, and doesn't hold up the others" {
   with_depot(one_order, () => {
     cut_after(2)
     clerk = start_command("d", program: "stockroom")
@@ -388,8 +404,7 @@ test "an order that a clerk has open waits, and doesn't hold up the others" with
   })
 }
 
-test "a run lists its file's orders, the pending ones and the clerk's, and report lists them all"
-    with scenarios {
+test "a run lists its file's orders, the pending ones and the clerk's, and report lists them all" {
   with_depot(header + "F1,C100,RICE,1\nF2,C999,RICE,1\nF3,C100,RICE,1\n", () => {
     expect run_command(key_command).exit_code == 1
     write_file("orders.csv", header + "F4,C100,RICE,1\n")
@@ -407,7 +422,7 @@ test "a run lists its file's orders, the pending ones and the clerk's, and repor
   })
 }
 
-test "every run lists the whole of an order that has an unknown product" with scenarios {
+test "every run lists the whole of an order that has an unknown product" {
   with_depot(demo_orders, () => {
     expect run_command(key_command).exit_code == 1
     write_file("orders.csv", header)
@@ -418,7 +433,7 @@ test "every run lists the whole of an order that has an unknown product" with sc
   })
 }
 
-test "report --open lists the orders that have unresolved units, whole" with scenarios {
+test "report --open lists the orders that have unresolved units, whole" {
   with_depot(demo_orders, () => {
     expect run_command(key_command).exit_code == 1
     result = run_command("report --open --journal j")
@@ -438,8 +453,7 @@ test "report --open lists the orders that have unresolved units, whole" with sce
   })
 }
 
-test "a power cut before the listing doesn't hide another file's order from the clerk"
-    with scenarios {
+test "a power cut before the listing doesn't hide another file's order from the clerk" {
   with_depot(one_order, () => {
     cut_after(2)
     by_hand("ann 3 1001 T PHONED X 9")
@@ -476,7 +490,7 @@ fn key_after_failure() -> CommandResult {
   CommandResult { ..second, stdout: first.stdout + second.stdout }
 }
 
-test "whatever fails, and whenever, running it again keys the order once" with scenarios {
+test "whatever fails, and whenever, running it again keys the order once" {
   with_depot(one_order, () => {
     _ = simulate(() => run_command(key_command))
     expect key_after_failure().exit_code == 0
@@ -484,7 +498,7 @@ test "whatever fails, and whenever, running it again keys the order once" with s
   })
 }
 
-test "the same holds if it fails again while it recovers" with scenarios {
+test "the same holds if it fails again while it recovers" {
   with_depot(one_order, () => {
     cut_after(2)
     _ = simulate(() => run_command(key_command))
@@ -493,8 +507,7 @@ test "the same holds if it fails again while it recovers" with scenarios {
   })
 }
 
-test "whatever fails, and whichever file comes next, some run lists how each order ended"
-    with scenarios {
+test "whatever fails, and whichever file comes next, some run lists how each order ended" {
   with_depot(one_order, () => {
     cut_after(3)
     write_file("orders.csv", header + "F2,C999,RICE,1\n")
@@ -511,7 +524,7 @@ test "whatever fails, and whichever file comes next, some run lists how each ord
 const journal_in_use: Text = "keyonce: another run is using the journal\n"
 const program_in_use: Text = "keyonce: another run is using the stock program\n"
 
-test "several runs at once key each order once" with scenarios {
+test "several runs at once key each order once" {
   with_depot(one_order, () => {
     results = simulate(only: [], () => tasks.map_index(3, _ => run_command(key_command)))
     expect keyed() == one_order_keyed
@@ -522,12 +535,9 @@ test "several runs at once key each order once" with scenarios {
   })
 }
 
-test "a run waits 5 s for another, and then stops without keying anything" with scenarios {
+test "a run waits 5 s for another, and then stops without keying anything" {
   with_depot(one_order, () => {
-    Exec.register_once("stockroom", exec.Script { steps: [:sleep(1h)] })
-    stuck = start_command(key_command)
-    wait(1s)
-
+    stuck = start_hung_run(key_command)
     expect run_command(key_command) == CommandResult { exit_code: 2, stderr: journal_in_use }
     expect keyed() == []
 
@@ -543,13 +553,9 @@ fn key_with(journal_folder: Str) -> Text {
   key_command.replace("--journal j", "--journal {journal_folder}")
 }
 
-test "a run with another journal waits 5 s too, and then stops without keying anything"
-    with scenarios {
+test "a run with another journal waits 5 s too, and then stops without keying anything" {
   with_depot(one_order, () => {
-    Exec.register_once("stockroom", exec.Script { steps: [:sleep(1h)] })
-    stuck = start_command(key_command)
-    wait(1s)
-
+    stuck = start_hung_run(key_command)
     started = Clock.monotonic()
     expect run_command(key_with("k")) == CommandResult { exit_code: 2, stderr: program_in_use }
     expect 5s <= Clock.monotonic() - started < 5.5s
@@ -561,11 +567,9 @@ test "a run with another journal waits 5 s too, and then stops without keying an
   })
 }
 
-test "the 5 s cover both waits, and report never waits" with scenarios {
+test "the 5 s cover both waits, and report never waits" {
   with_depot(one_order, () => {
-    Exec.register_once("stockroom", exec.Script { steps: [:sleep(1h)] })
-    _stuck = start_command(key_command)
-    wait(1s)
+    _stuck = start_hung_run(key_command)
 
     // This one holds the other journal for its own 5 s.
     _waiting = start_command(key_with("k"))
@@ -589,7 +593,7 @@ fn lone_stockroom() -> u8 {
   stockroom.main()
 }
 
-test "whatever their journals, runs never have the stock program at the same time" with scenarios {
+test "whatever their journals, runs never have the stock program at the same time" {
   journals = ["j", each("j", "k"), each("k", "l")]
   files: List<(Str, [u8])> = [("d/depot.json", demo_depot), ("orders.csv", one_order)]
   scenarios.run(main, autostart: false, files: files, other_programs: _ => lone_stockroom(), () => {
@@ -611,7 +615,7 @@ test "whatever their journals, runs never have the stock program at the same tim
   })
 }
 
-test "a clerk's edit that races with a restart is never written over" with scenarios {
+test "a clerk's edit that races with a restart is never written over" {
   with_depot(one_order, () => {
     cut_after(2)
     (is_clerk_late, pause) = each((false, 0s), (false, 100ms), (true, 0s))
@@ -635,9 +639,9 @@ test "a clerk's edit that races with a restart is never written over" with scena
   })
 }
 
-test "orders wait if the stock program never lets it sign on" with scenarios {
+test "orders wait if the stock program never lets it sign on" {
   with_depot(one_order, () => {
-    Exec.register_once("stockroom", exec.Script { steps: [:stdout("REINDEXING"), :sleep(1h)] })
+    hang_next_stock_program()
     result = run_command(key_command)
     expect result.exit_code == 3 and result.stdout.count("pending: not keyed yet") == 2
     expect result.stderr
@@ -668,10 +672,10 @@ fn expect_no_change(command: Str, message: Str, exit_code: Int = 2) {
   expect (records(), read_file("j/orders.journal")) == before
 }
 
-test "an order that's handed over is never keyed again, however far it had got" with scenarios {
+test "an order that's handed over is never keyed again, however far it had got" {
   with_depot(one_order, () => {
     saves = each(0..=4)
-    if saves == 0 { Exec.register_once("stockroom", exec.Script { steps: [] }) }
+    if saves == 0 { end_next_stock_program() }
     cut_after(max(saves, 1))
 
     order = "F1 C100 K32XC2TLVQV6 {if saves < 2 { "-" } else { "1001" }}"
@@ -684,8 +688,7 @@ test "an order that's handed over is never keyed again, however far it had got" 
   })
 }
 
-test "a hand-over that's lost with the journal's end can be repeated before anything is keyed"
-    with scenarios {
+test "a hand-over that's lost with the journal's end can be repeated before anything is keyed" {
   with_depot(header + "F4,C100,RICE,2\n", () => {
     cut_after(1)
     expect run_command("hand-over F4 --journal j").exit_code == 0
@@ -704,8 +707,7 @@ test "a hand-over that's lost with the journal's end can be repeated before anyt
   })
 }
 
-test "a run that drops the journal's end journals and lists its file, and the next keys it"
-    with scenarios {
+test "a run that drops the journal's end journals and lists its file, and the next keys it" {
   file = """
     order,customer,product,units,note
     F1,C100,RICE,5,"Unit 2, Mill Lane,
@@ -736,7 +738,7 @@ test "a run that drops the journal's end journals and lists its file, and the ne
   })
 }
 
-test "only a pending order can be handed over" with scenarios {
+test "only a pending order can be handed over" {
   with_depot(demo_orders, () => {
     expect run_command(key_command).exit_code == 1
     (id, state) =
@@ -750,7 +752,7 @@ test "only a pending order can be handed over" with scenarios {
 
 const f3_waiting: Text = "F3 C999 KPSLOWAWMS5I - RICE 8 0 0 8 pending: not keyed yet"
 
-test "a new customer's order is retried until it goes in, once and with no warning" with scenarios {
+test "a new customer's order is retried until it goes in, once and with no warning" {
   with_depot(demo_orders, () => {
     expect run_command(key_command).exit_code == 1
     write_file("orders.csv", header)
@@ -770,7 +772,7 @@ test "a new customer's order is retried until it goes in, once and with no warni
   })
 }
 
-test "a retried order isn't entered if a clerk has keyed it under its tag" with scenarios {
+test "a retried order isn't entered if a clerk has keyed it under its tag" {
   with_depot(demo_orders, () => {
     expect run_command(key_command).exit_code == 1
     change_records((edit depot) => depot.customers.push("C999"))
@@ -782,7 +784,7 @@ test "a retried order isn't entered if a clerk has keyed it under its tag" with 
   })
 }
 
-test "an order that may have gone in can't be retried" with scenarios {
+test "an order that may have gone in can't be retried" {
   with_depot(one_order, () => {
     (retry, refusal) = ("retry F1 --journal j", "order F1 can't be retried, since it's")
     cut_after(each(1, 2))
@@ -803,7 +805,7 @@ fn f2_rows(tea: Str) -> List<Text> {
   [rows[2], "F2 C200 KRYW6GM2QEMQ 1002 TEA 10 {tea}", rows[4]]
 }
 
-test "once the clerk's rows are written off, nothing is open, or keyed again" with scenarios {
+test "once the clerk's rows are written off, nothing is open, or keyed again" {
   with_depot(demo_orders, () => {
     expect run_command(key_command).exit_code == 1
     expect_done("write-off F2 --journal j", f2_rows("0 10 0 written off"))
@@ -818,7 +820,7 @@ test "once the clerk's rows are written off, nothing is open, or keyed again" wi
   })
 }
 
-test "the next run lists a closed order once more" with scenarios {
+test "the next run lists a closed order once more" {
   with_depot(demo_orders, () => {
     expect run_command(key_command).exit_code == 1
     write_file("orders.csv", header)
@@ -830,7 +832,7 @@ test "the next run lists a closed order once more" with scenarios {
   })
 }
 
-test "an order with no clerk rows can't be written off" with scenarios {
+test "an order with no clerk rows can't be written off" {
   with_depot(header + "F1,C100,TEA,1\nF1,C100,RICE,1\nF1,C100,OIL,6\nF2,C100,BEANS,1\n", () => {
     cut_after(3)
     expect_no_change(
@@ -853,7 +855,7 @@ test "an order with no clerk rows can't be written off" with scenarios {
 
 fn settle_command(words: Str) -> Text { key_command.replace("key orders.csv", "settle {words}") }
 
-test "an order that a clerk finished is settled from its own number" with scenarios {
+test "an order that a clerk finished is settled from its own number" {
   with_depot(demo_orders, () => {
     cut_after(2)
     by_hand("ann 3 1001 A RICE 5 Y R Y X 9")
@@ -868,12 +870,12 @@ test "an order that a clerk finished is settled from its own number" with scenar
     expect_no_change(settle_command("F1 --from 1001,1007"), "order F1 can't be settled, {state}")
 
     // The same numbers aren't read again.
-    Exec.register_once("stockroom", exec.Script { steps: [] })
+    end_next_stock_program()
     expect run_command(settle_command("F1 --from 1001")).exit_code == 0
   })
 }
 
-test "settling a finished order closes only its unknown products" with scenarios {
+test "settling a finished order closes only its unknown products" {
   with_depot(demo_orders, () => {
     expect run_command(key_command).exit_code == 1
     change_records((edit depot) => depot.products["TEA"] = Product {
@@ -890,7 +892,7 @@ test "settling a finished order closes only its unknown products" with scenarios
   })
 }
 
-test "settle refuses a bad number, and one that isn't this order's to count" with scenarios {
+test "settle refuses a bad number, and one that isn't this order's to count" {
   with_depot(header + "F1,C100,RICE,1\nF2,C100,TEA,1\nF3,C999,RICE,1\n", () => {
     expect run_command(key_command).exit_code == 1
     ending = each("R", "C")
@@ -919,11 +921,11 @@ test "settle refuses a bad number, and one that isn't this order's to count" wit
   })
 }
 
-test "trouble with the stock program closes nothing" with scenarios {
+test "trouble with the stock program closes nothing" {
   with_depot(demo_orders, () => {
     expect run_command(key_command).exit_code == 1
     (command, subject) = (settle_command("F2 --timeout 2s"), "order F2: the stock program")
-    Exec.register_once("stockroom", exec.Script { steps: [:stdout("REINDEXING"), :sleep(1h)] })
+    hang_next_stock_program()
     expect_no_change(
       command,
       "{subject} gave no prompt in 2s, and last showed \"REINDEXING\"",
@@ -961,29 +963,49 @@ const unclosed_journal = """
 
   """
 
-fn with_hand_keyed_orders(scene: fn()) {
+// A journal, and the stock orders that a clerk has keyed or finished by hand since, by their
+// numbers.
+data History { journal: Text, keyed_by_hand: List<(Int, depot.Order)> = [] }
+
+// Starts from that history, with an orders file that has no orders.
+fn with_history(history: History, scene: fn()) {
   with_depot(header, () => {
-    write_file("j/orders.journal", unclosed_journal)
-    rice = Line { product: "RICE", pack_size: 1, packs: 3, allocated: 3 }
-    keyed_by_hand(1001, orders.tag_for("F1"), :released, [
-      Line { product: "BEANS", pack_size: 12, packs: 3, allocated: 3 },
-      Line { ..rice, packs: 5, allocated: 2 },
-    ])
-
-    keyed_by_hand(1005, "PO 5", :open, [rice])
-    keyed_by_hand(1006, "PO 6", :canceled, [rice])
-    keyed_by_hand(1007, "PO 7", :released, [
-      Line { ..rice, packs: 1, allocated: 1 },
-      Line { product: "SALT", pack_size: 10, packs: 2, allocated: 2 },
-      Line { ..rice, packs: 2, allocated: 1 },
-    ])
-
+    write_file("j/orders.journal", history.journal)
+    change_records((edit depot) => depot.orders = Map.of_pairs(history.keyed_by_hand))
     scene()
   })
 }
 
-fn keyed_by_hand(number: Int, reference: Str, status: Status, lines: [Line]) {
-  order = depot.Order { customer: "C100", reference, changed_by: "ANN", status, lines: copy lines }
+fn clerks_order(reference: Str, status: Status, lines: [Line]) -> depot.Order {
+  depot.Order { customer: "C100", reference, changed_by: "ANN", status, lines: copy lines }
+}
+
+fn rice(packs: Quantity, allocated: Int) -> Line {
+  Line { product: "RICE", pack_size: 1, packs, allocated }
+}
+
+fn beans(packs: Quantity) -> Line {
+  Line { product: "BEANS", pack_size: 12, packs, allocated: packs }
+}
+
+const unclosed_history = History {
+  journal: unclosed_journal,
+  keyed_by_hand: [
+    (1001, clerks_order(orders.tag_for("F1"), :released, [beans(3), rice(5, allocated: 2)])),
+    (1005, clerks_order("PO 5", :open, [rice(3, allocated: 3)])),
+    (1006, clerks_order("PO 6", :canceled, [rice(3, allocated: 3)])),
+    (
+      1007,
+      clerks_order("PO 7", :released, [
+        rice(1, allocated: 1),
+        Line { product: "SALT", pack_size: 10, packs: 2, allocated: 2 },
+        rice(2, allocated: 1),
+      ]),
+    ),
+  ],
+}
+
+fn put_in_depot(number: Int, order: depot.Order) {
   change_records((edit depot) => depot.orders[number] = order)
 }
 
@@ -994,8 +1016,8 @@ fn expect_listing(command: Str, exit_code: Int, stdout: Str, stderr: Str = "") {
   expect run_command(command) == CommandResult { exit_code, stdout, stderr }
 }
 
-test "a clerk's round closes out an old journal" with scenarios {
-  with_hand_keyed_orders(() => {
+test "a clerk's round closes out an old journal" {
+  with_history(unclosed_history, () => {
     expect_no_change(
       settle_command("F1 --from 1001,1005"),
       "stock order 1005 hasn't been released or canceled",
@@ -1075,7 +1097,7 @@ test "a clerk's round closes out an old journal" with scenarios {
 
       """)
 
-    Exec.register_once("stockroom", exec.Script { steps: [] })
+    end_next_stock_program()
     expect_listing(
       key_command,
       3,
@@ -1093,7 +1115,7 @@ test "a clerk's round closes out an old journal" with scenarios {
   })
 }
 
-test "a settlement that left out a stock order is put right" with scenarios {
+test "a settlement that left out a stock order is put right" {
   with_depot(demo_orders, () => {
     cut_after(2)
     by_hand("ann 3 1001 R Y X 1 C100 PHONED Y 3 1003 A RICE 5 Y R Y X 9")
@@ -1114,7 +1136,7 @@ test "a settlement that left out a stock order is put right" with scenarios {
   })
 }
 
-test "every run lists a reopened order as it was, and none keys it" with scenarios {
+test "every run lists a reopened order as it was, and none keys it" {
   with_depot(demo_orders, () => {
     expect run_command(key_command).exit_code == 1
     change_records((edit depot) => depot.customers.push("C999"))
@@ -1136,7 +1158,7 @@ test "every run lists a reopened order as it was, and none keys it" with scenari
   })
 }
 
-test "reopen changes nothing for an order that isn't closed" with scenarios {
+test "reopen changes nothing for an order that isn't closed" {
   with_depot(demo_orders, () => {
     cut_after(1)
     expect_no_change(
@@ -1158,8 +1180,7 @@ fn once_closed(id: Str, advice: Str) -> Text {
   "order {id} can't be retried, since it was once settled or written off. If goods are still owed, {advice}key it by hand and settle it"
 }
 
-test "an order that went out by hand and was settled isn't sent again once it's reopened"
-    with scenarios {
+test "an order that went out by hand and was settled isn't sent again once it's reopened" {
   with_depot(demo_orders, () => {
     expect run_command(key_command).exit_code == 1
     change_records((edit depot) => depot.customers.push("C999"))
@@ -1174,23 +1195,21 @@ test "an order that went out by hand and was settled isn't sent again once it's 
   })
 }
 
-test "settle reads a reopened order's numbers afresh" with scenarios {
-  with_hand_keyed_orders(() => {
+test "settle reads a reopened order's numbers afresh" {
+  with_history(unclosed_history, () => {
     expect run_command("hand-over F4 --journal j").exit_code == 0
     (command, order) = (settle_command("F4 --from 1006"), "F4 C100 KAFNXSE2HAGK 1003 RICE 2")
     expect_done(command, ["{order} 0 2 0 settled from 1006"])
 
-    rice = Line { product: "RICE", pack_size: 1, packs: 1, allocated: 1 }
-    keyed_by_hand(1006, "PO 6", :released, [rice])
+    put_in_depot(1006, clerks_order("PO 6", :released, [rice(1, allocated: 1)]))
     expect_done("reopen F4 --journal j", ["{order} 0 0 2 clerk: handed over"])
     expect_done(command, ["{order} 1 1 0 settled from 1006"])
   })
 }
 
-test "a reopened order gives up what it was settled from, but not its own number or tag"
-    with scenarios {
-  with_hand_keyed_orders(() => {
-    keyed_by_hand(1008, orders.tag_for("F1"), :released, [])
+test "a reopened order gives up what it was settled from, but not its own number or tag" {
+  with_history(unclosed_history, () => {
+    put_in_depot(1008, clerks_order(orders.tag_for("F1"), :released, []))
     for command in [
       "hand-over F4 --journal j",
       settle_command("F1 --from 1001,1006,1007,1008"),
@@ -1232,22 +1251,17 @@ const closed_journal = """
 
   """
 
-fn with_closed_orders(scene: fn()) {
-  with_depot(header, () => {
-    write_file("j/orders.journal", closed_journal)
-    rice = Line { product: "RICE", pack_size: 1, packs: 5, allocated: 5 }
-    keyed_by_hand(1001, orders.tag_for("F1"), :released, [
-      Line { product: "BEANS", pack_size: 12, packs: 2, allocated: 2 },
-    ])
-
-    keyed_by_hand(1006, "PO 6", :released, [rice])
-    keyed_by_hand(1007, "PO 7", :released, [Line { ..rice, packs: 2, allocated: 2 }])
-    scene()
-  })
+const closed_history = History {
+  journal: closed_journal,
+  keyed_by_hand: [
+    (1001, clerks_order(orders.tag_for("F1"), :released, [beans(2)])),
+    (1006, clerks_order("PO 6", :released, [rice(5, allocated: 5)])),
+    (1007, clerks_order("PO 7", :released, [rice(2, allocated: 2)])),
+  ],
 }
 
-test "orders that an older build closed are reopened, and closed again" with scenarios {
-  with_closed_orders(() => {
+test "orders that an older build closed are reopened, and closed again" {
+  with_history(closed_history, () => {
     reopened = """
       ORDER  CUSTOMER  TAG           NUMBER  PRODUCT  ORDERED  SUPPLIED  SHORTED  UNRESOLVED  NOTE
       F1     C100      K32XC2TLVQV6  1001    BEANS         30         0        0          30  clerk: someone else has edited the order
@@ -1332,9 +1346,8 @@ const retried_journal = """
 
   """
 
-test "an older build's retry of a reopened order stands, but there's no other" with scenarios {
-  with_depot(header, () => {
-    write_file("j/orders.journal", retried_journal)
+test "an older build's retry of a reopened order stands, but there's no other" {
+  with_history(History { journal: retried_journal }, () => {
     expect_no_change("retry F3 --journal j", once_closed("F3", ""))
     expect_no_change("retry F6 --journal j", once_closed("F6", "hand it over, "))
     expect_no_change(
@@ -1394,9 +1407,8 @@ const twice_begun_journal = """
 
   """
 
-test "the orders that an older build entered again are listed as such" with scenarios {
-  with_depot(header, () => {
-    write_file("j/orders.journal", twice_begun_journal)
+test "the orders that an older build entered again are listed as such" {
+  with_history(History { journal: twice_begun_journal }, () => {
     expect_listing("report --journal j", 3, """
       ORDER  CUSTOMER  TAG           NUMBER  PRODUCT  ORDERED  SUPPLIED  SHORTED  UNRESOLVED  NOTE
       F1     C100      K32XC2TLVQV6  1002    BEANS         30        24        6           0  6 over whole packs of 12, entered again
@@ -1415,7 +1427,7 @@ test "the orders that an older build entered again are listed as such" with scen
   })
 }
 
-test "so is one that it had begun, and that never went in" with scenarios {
+test "so is one that it had begun, and that never went in" {
   with_depot(header + "F1,C100,RICE,5\n", () => {
     write_file("j/orders.journal", old_journal.lines()[..2].join("\n") + "\n")
     listing = """
@@ -1445,10 +1457,9 @@ fn expect_whole_and_repeatable(command: Str, warning: Str = "") {
   expect (first.stderr + second.stderr).contains(warning)
 }
 
-test "whatever fails, a clerk's change is made whole or not at all, and can be repeated"
-    with scenarios {
+test "whatever fails, a clerk's change is made whole or not at all, and can be repeated" {
   set_time_limit(120s)
-  with_hand_keyed_orders(() => {
+  with_history(unclosed_history, () => {
     (command, warning) = each(
       ("hand-over F4 --journal j", ""),
       ("retry F3 --journal j", ""),
@@ -1460,13 +1471,15 @@ test "whatever fails, a clerk's change is made whole or not at all, and can be r
   })
 }
 
-test "so is reopening an order" with scenarios {
-  with_closed_orders(() => expect_whole_and_repeatable("reopen {each("F1", "F2")} --journal j"))
+test "so is reopening an order" {
+  with_history(
+    closed_history,
+    () => expect_whole_and_repeatable("reopen {each("F1", "F2")} --journal j"),
+  )
 }
 
-test "of two clerks who close one order, or settle from one stock order, only one succeeds"
-    with scenarios {
-  with_hand_keyed_orders(() => {
+test "of two clerks who close one order, or settle from one stock order, only one succeeds" {
+  with_history(unclosed_history, () => {
     expect run_command("hand-over F4 --journal j").exit_code == 0
     commands: List<Text> = [
       settle_command("F1 --from 1007"),
@@ -1481,8 +1494,8 @@ test "of two clerks who close one order, or settle from one stock order, only on
   })
 }
 
-test "a stock order that's given up as two clerks ask for it goes to one at most" with scenarios {
-  with_closed_orders(() => {
+test "a stock order that's given up as two clerks ask for it goes to one at most" {
+  with_history(closed_history, () => {
     commands: List<Text> = [
       "reopen F1 --journal j",
       settle_command("F1 --from 1007"),
@@ -1510,13 +1523,10 @@ test "a stock order that's given up as two clerks ask for it goes to one at most
   })
 }
 
-test "only settle waits for the stock program" with scenarios {
-  with_hand_keyed_orders(() => {
+test "only settle waits for the stock program" {
+  with_history(unclosed_history, () => {
     write_file("orders.csv", one_order)
-    Exec.register_once("stockroom", exec.Script { steps: [:sleep(1h)] })
-    _stuck = start_command(key_with("k"))
-    wait(1s)
-
+    _stuck = start_hung_run(key_with("k"))
     expect_no_change(settle_command("F1"), "another run is using the stock program")
     for words in ["hand-over F4", "retry F3", "write-off F2", "reopen F2"] {
       expect run_command("{words} --journal j").exit_code == 0
@@ -1532,7 +1542,7 @@ const clerk_commands: List<Text> = [
   "reopen F1 --journal j",
 ]
 
-test "a clerk's command needs a journal that has the order" with scenarios {
+test "a clerk's command needs a journal that has the order" {
   with_depot(header + "F2,C100,RICE,1\n", () => {
     command = each(clerk_commands)
     expect_no_change(command, `"j/orders.journal": no such file or folder`)
@@ -1544,8 +1554,7 @@ test "a clerk's command needs a journal that has the order" with scenarios {
   })
 }
 
-test "a clerk's command drops a damaged end with a warning, and stops at other damage"
-    with scenarios {
+test "a clerk's command drops a damaged end with a warning, and stops at other damage" {
   with_depot(header, () => {
     command = each(clerk_commands)
     write_file("j/orders.journal", concat([old_journal, List.filled(40, u8(0))]))
@@ -1557,20 +1566,16 @@ test "a clerk's command drops a damaged end with a warning, and stops at other d
   })
 }
 
-test "a clerk's command waits 5 s for the journal, and then stops" with scenarios {
+test "a clerk's command waits 5 s for the journal, and then stops" {
   with_depot(one_order, () => {
-    Exec.register_once("stockroom", exec.Script { steps: [:sleep(1h)] })
-    _stuck = start_command(key_command)
-    wait(1s)
-
+    _stuck = start_hung_run(key_command)
     started = Clock.monotonic()
     expect_no_change(each(clerk_commands), "another run is using the journal")
     expect 5s <= Clock.monotonic() - started < 5.5s
   })
 }
 
-test "an order that's handed over as a run starts is keyed or handed over, and not both"
-    with scenarios {
+test "an order that's handed over as a run starts is keyed or handed over, and not both" {
   with_depot(one_order, () => {
     cut_after(2)
     commands: List<Text> = [key_command, "hand-over F1 --journal j"]
@@ -1592,7 +1597,7 @@ fn spare_word(word: Str) -> Text {
   "\"{word}\" is a word too many. The stock program's arguments go after -- (see --help)"
 }
 
-test "a second orders file isn't skipped" with scenarios {
+test "a second orders file isn't skipped" {
   with_depot(header + "A1,C100,RICE,1\n", () => {
     write_file("van2.csv", header + "B1,C100,RICE,2\n")
     expect_no_change(
@@ -1602,8 +1607,8 @@ test "a second orders file isn't skipped" with scenarios {
   })
 }
 
-test "nor is any of the numbers that settle is given" with scenarios {
-  with_hand_keyed_orders(() => {
+test "nor is any of the numbers that settle is given" {
+  with_history(unclosed_history, () => {
     (words, message) = each(
       ("F1 --from 1001 1007", spare_word("1007")),
       ("F1 1001,1007", spare_word("1001,1007")),
@@ -1614,8 +1619,8 @@ test "nor is any of the numbers that settle is given" with scenarios {
   })
 }
 
-// A command of each kind that `with_hand_keyed_orders` would carry out, with all of its options.
-// Each is in parts that can come in any order after the first.
+// A command of each kind that would be carried out after `unclosed_history`, with all of its
+// options. Each is in parts that can come in any order after the first.
 const whole_commands: List<List<Text>> = [
   ["key", "orders.csv", "--journal j", "--operator robot", "--run stockroom", "--timeout 9s"],
   [
@@ -1633,8 +1638,8 @@ fn command_line(parts: [Text]) -> Text {
   "{parts.join(" ")}{if parts.has("--run stockroom") { " -- d" } else { "" }}"
 }
 
-test "any command is refused if it has one more word or option, anywhere before --" with scenarios {
-  with_hand_keyed_orders(() => {
+test "any command is refused if it has one more word or option, anywhere before --" {
+  with_history(unclosed_history, () => {
     parts = each(whole_commands)
     before = (records(), read_file("j/orders.journal"))
     for extra in parts + parts.map(part => part.replace(" ", "=")) + ["1007", "-7", "-", "''"] {
@@ -1655,7 +1660,7 @@ fn note_arguments() -> u8 {
   0
 }
 
-test "the stock program gets just what follows --, whatever that looks like" with scenarios {
+test "the stock program gets just what follows --, whatever that looks like" {
   files: List<(Str, [u8])> = [("j/orders.journal", unclosed_journal), ("orders.csv", header)]
   scenarios.run(main, autostart: false, files: files, other_programs: _ => note_arguments(), () => {
     command = each(key_command, settle_command("F1")).trim_suffix(" d")
@@ -1665,8 +1670,7 @@ test "the stock program gets just what follows --, whatever that looks like" wit
   })
 }
 
-test "an id or a file that begins with a dash follows --, ahead of the stock program's arguments"
-    with scenarios {
+test "an id or a file that begins with a dash follows --, ahead of the stock program's arguments" {
   with_depot(header, () => {
     write_file("-van.csv", header + "-F1,C100,TEA,1\n")
     options = "--journal j --operator robot --run stockroom --"
@@ -1684,7 +1688,7 @@ test "an id or a file that begins with a dash follows --, ahead of the stock pro
   })
 }
 
-test "the help says where the stock program's arguments go" with scenarios {
+test "the help says where the stock program's arguments go" {
   with_depot(header, () => {
     help = run_command("{each("", "key", "settle")} --help").stdout
     expect help.contains("[ARGS AFTER -- ...]") and not help.contains("[ARGS...]")
@@ -1735,7 +1739,7 @@ test "after any cuts, the depot and the report agree with a plain model" (
   drawn: Rows,
   shelves: [Shelf; 2],
   cuts: Cuts,
-) with scenarios {
+) {
   with_small_world(drawn, shelves, rows => {
     for saves in cuts {
       _ = run_command("{key_command} --cut {saves}")
@@ -1868,12 +1872,12 @@ test "with a clerk at work between the cuts, every run agrees with a plain model
   rows: [Wanted; 5],
   shelves: [Shelf; 2],
   rounds: [Round; 3],
-) with scenarios {
+) {
   check_against_model(rows, shelves, rounds)
 }
 
 // Drawn inputs may miss some of these.
-test "so does each amendment, after each of an order's changes" with scenarios {
+test "so does each amendment, after each of an order's changes" {
   rows = [
     Wanted { order: :f1, goods: :a, units: 5 },
     Wanted { order: :f1, goods: :b, units: 2 },
@@ -1936,13 +1940,13 @@ test "the clerk's commands agree with the model too" (
   drawn: [Wanted; 5],
   shelves: [Shelf; 2],
   days: [Day; 3],
-) with scenarios {
+) {
   set_time_limit(120s)
   check_days(drawn, shelves, days)
 }
 
 // Drawn inputs seldom settle an order from goods that were sent.
-test "so does each way of closing two orders that a clerk has finished" with scenarios {
+test "so does each way of closing two orders that a clerk has finished" {
   rows = [Wanted { order: :f1, goods: :a, units: 5 }, Wanted { order: :f2, goods: :a, units: 9 }]
   ways: List<Errand> = [
     :write_off,
@@ -1970,7 +1974,7 @@ test "so does each way of closing two orders that a clerk has finished" with sce
 }
 
 // Nor do they often reopen an order that's closed.
-test "so does each way of closing them again, once one is reopened" with scenarios {
+test "so does each way of closing them again, once one is reopened" {
   rows = [Wanted { order: :f1, goods: :a, units: 5 }, Wanted { order: :f2, goods: :a, units: 9 }]
   ways: List<Errand> = [:write_off, :settle([]), :settle([1003]), :settle([1003, 1001])]
   (slip, mended) = (each(ways), each(ways))
@@ -1992,7 +1996,7 @@ test "so does each way of closing them again, once one is reopened" with scenari
 }
 
 // Nor do they often retry one.
-test "so does each run of errands for an order that's left for its customer" with scenarios {
+test "so does each run of errands for an order that's left for its customer" {
   ways: List<Errand> = [:write_off, :reopen, :retry]
   var errands = [(OrderId.f1, Errand.reopen); 6]
   for at in 0..4 { errands[at].1 = each(ways) }
@@ -2002,7 +2006,7 @@ test "so does each run of errands for an order that's left for its customer" wit
 }
 
 // Nor do they often close or retry one that was entered again.
-test "so does each way for an order that's entered again to end" with scenarios {
+test "so does each way for an order that's entered again to end" {
   rows = [Wanted { order: :f1, goods: :a, units: 5 }, Wanted { order: :f1, goods: :c, units: 1 }]
   untagged = Day {
     round: Round { cut: 1, then: [:amend(0, :untag)] },
