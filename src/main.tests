@@ -161,7 +161,7 @@ fn damage_warning(size: Int) -> Text {
   "keyonce: the journal's end is torn or damaged, so its last {size} bytes are dropped. A hand-over or another clerk's command may be lost, so repeat those before running the latest files again.\n"
 }
 
-test "a journal that's zeros from byte 100 on gets a warning from both commands" {
+test "a journal that's zeros from byte 100 on gets a warning from report and from key" {
   with_depot(demo_orders, () => {
     expect run_command(key_command).exit_code == 1
     whole = read_file_bytes("j/orders.journal") else panic("it was written")
@@ -309,7 +309,7 @@ test "an order that a clerk has edited is left alone" {
   })
 }
 
-test "so is one that was edited under the driver's own name" {
+test "an order that was edited under the driver's own name is left alone" {
   with_depot(one_order, () => {
     cut_after(3)
     by_hand("robot 3 1001 {each("A RICE 5 Y", "A OIL 1 Y", "D BEANS Y", "C Y")} X 9")
@@ -498,7 +498,7 @@ test "whatever fails, and whenever, running it again keys the order once" {
   })
 }
 
-test "the same holds if it fails again while it recovers" {
+test "whatever fails while it recovers from a cut, running it again keys the order once" {
   with_depot(one_order, () => {
     cut_after(2)
     _ = simulate(() => run_command(key_command))
@@ -553,7 +553,7 @@ fn key_with(journal_folder: Str) -> Text {
   key_command.replace("--journal j", "--journal {journal_folder}")
 }
 
-test "a run with another journal waits 5 s too, and then stops without keying anything" {
+test "a run with another journal waits 5 s for the stock program, and then keys nothing" {
   with_depot(one_order, () => {
     stuck = start_hung_run(key_command)
     started = Clock.monotonic()
@@ -567,7 +567,7 @@ test "a run with another journal waits 5 s too, and then stops without keying an
   })
 }
 
-test "the 5 s cover both waits, and report never waits" {
+test "a run waits 5 s in all for the journal and the stock program, and report never waits" {
   with_depot(one_order, () => {
     _stuck = start_hung_run(key_command)
 
@@ -921,7 +921,7 @@ test "settle refuses a bad number, and one that isn't this order's to count" {
   })
 }
 
-test "trouble with the stock program closes nothing" {
+test "settle closes nothing if it has trouble with the stock program" {
   with_depot(demo_orders, () => {
     expect run_command(key_command).exit_code == 1
     (command, subject) = (settle_command("F2 --timeout 2s"), "order F2: the stock program")
@@ -1346,7 +1346,7 @@ const retried_journal = """
 
   """
 
-test "an older build's retry of a reopened order stands, but there's no other" {
+test "an older build's retry of a reopened order stands, but a new one is refused" {
   with_history(History { journal: retried_journal }, () => {
     expect_no_change("retry F3 --journal j", once_closed("F3", ""))
     expect_no_change("retry F6 --journal j", once_closed("F6", "hand it over, "))
@@ -1427,7 +1427,7 @@ test "the orders that an older build entered again are listed as such" {
   })
 }
 
-test "so is one that it had begun, and that never went in" {
+test "an order that an older build began, and that never went in, is listed as entered again" {
   with_depot(header + "F1,C100,RICE,5\n", () => {
     write_file("j/orders.journal", old_journal.lines()[..2].join("\n") + "\n")
     listing = """
@@ -1471,7 +1471,7 @@ test "whatever fails, a clerk's change is made whole or not at all, and can be r
   })
 }
 
-test "so is reopening an order" {
+test "whatever fails, an order is reopened wholly or not at all, and that can be repeated" {
   with_history(
     closed_history,
     () => expect_whole_and_repeatable("reopen {each("F1", "F2")} --journal j"),
@@ -1607,7 +1607,7 @@ test "a second orders file isn't skipped" {
   })
 }
 
-test "nor is any of the numbers that settle is given" {
+test "none of the numbers that settle is given is skipped" {
   with_history(unclosed_history, () => {
     (words, message) = each(
       ("F1 --from 1001 1007", spare_word("1007")),
@@ -1877,7 +1877,7 @@ test "with a clerk at work between the cuts, every run agrees with a plain model
 }
 
 // Drawn inputs may miss some of these.
-test "so does each amendment, after each of an order's changes" {
+test "each amendment, after each of an order's changes, agrees with the model" {
   rows = [
     Wanted { order: :f1, goods: :a, units: 5 },
     Wanted { order: :f1, goods: :b, units: 2 },
@@ -1936,7 +1936,7 @@ fn check_days(drawn: [Wanted], shelves: [Shelf], days: [Day]) {
   })
 }
 
-test "the clerk's commands agree with the model too" (
+test "the clerk's commands agree with the model" (
   drawn: [Wanted; 5],
   shelves: [Shelf; 2],
   days: [Day; 3],
@@ -1946,7 +1946,7 @@ test "the clerk's commands agree with the model too" (
 }
 
 // Drawn inputs seldom settle an order from goods that were sent.
-test "so does each way of closing two orders that a clerk has finished" {
+test "each way of closing two orders that a clerk has finished agrees with the model" {
   rows = [Wanted { order: :f1, goods: :a, units: 5 }, Wanted { order: :f2, goods: :a, units: 9 }]
   ways: List<Errand> = [
     :write_off,
@@ -1973,8 +1973,8 @@ test "so does each way of closing two orders that a clerk has finished" {
   check_days(rows, [Shelf { pack_size: 2, packs: 9 }, Shelf { pack_size: 1, packs: 1 }], [day])
 }
 
-// Nor do they often reopen an order that's closed.
-test "so does each way of closing them again, once one is reopened" {
+// Drawn inputs seldom reopen an order that's closed.
+test "each way of closing two orders, once one of them is reopened, agrees with the model" {
   rows = [Wanted { order: :f1, goods: :a, units: 5 }, Wanted { order: :f2, goods: :a, units: 9 }]
   ways: List<Errand> = [:write_off, :settle([]), :settle([1003]), :settle([1003, 1001])]
   (slip, mended) = (each(ways), each(ways))
@@ -1995,8 +1995,8 @@ test "so does each way of closing them again, once one is reopened" {
   check_days(rows, [Shelf { pack_size: 2, packs: 9 }, Shelf { pack_size: 1, packs: 1 }], [day])
 }
 
-// Nor do they often retry one.
-test "so does each run of errands for an order that's left for its customer" {
+// Drawn inputs seldom retry an order that was closed.
+test "each run of errands for an order that's left for its customer agrees with the model" {
   ways: List<Errand> = [:write_off, :reopen, :retry]
   var errands = [(OrderId.f1, Errand.reopen); 6]
   for at in 0..4 { errands[at].1 = each(ways) }
@@ -2005,8 +2005,8 @@ test "so does each run of errands for an order that's left for its customer" {
   check_days([Wanted { order: :f1, goods: :c, units: 5 }], [], [day])
 }
 
-// Nor do they often close or retry one that was entered again.
-test "so does each way for an order that's entered again to end" {
+// Drawn inputs seldom close or retry an order that was entered again.
+test "each way for an order that's entered again to end agrees with the model" {
   rows = [Wanted { order: :f1, goods: :a, units: 5 }, Wanted { order: :f1, goods: :c, units: 1 }]
   untagged = Day {
     round: Round { cut: 1, then: [:amend(0, :untag)] },
