@@ -583,36 +583,49 @@ test "a run waits 5 s in all for the journal and the stock program, and report n
   })
 }
 
-// The stand-in, which leaves a mark if it's started while another is running.
-fn lone_stockroom() -> u8 {
+// The stand-in, which leaves a mark if it's started while another is running. It takes this long to
+// give its first prompt.
+fn lone_stockroom(delay: Duration) -> u8 {
   _running = io.lock("running", 0s) catch _ {
     io.save("overlapped", "") catch _ {}
     return 1
   }
 
+  _ = tasks.sleep(delay)
   stockroom.main()
 }
 
 test "whatever their journals, runs never have the stock program at the same time" {
   journals = ["j", each("j", "k"), each("k", "l")]
   files: List<(Str, [u8])> = [("d/depot.json", demo_depot), ("orders.csv", one_order)]
-  scenarios.run(main, autostart: false, files: files, other_programs: _ => lone_stockroom(), () => {
-    results =
-      simulate(only: [], () => tasks.map_index(3, at => run_command(key_with(journals[at]))))
-    expect read_file("overlapped") is none and keyed() == one_order_keyed
 
-    // One journal's runs key the order, and the others that get a turn leave it for a clerk.
-    winner = results.find_where(result => result.exit_code == 0) else panic("one of them keyed it")
-    for at, result in results {
-      if result.exit_code == 2 {
-        expect result.stdout == "" and [journal_in_use, program_in_use].has(result.stderr)
-      } else if journals[at] == journals[winner] {
-        expect result.exit_code == 0
-      } else {
-        expect result.exit_code == 1 and result.stdout.count("wasn't keyed with this journal") == 2
+  // A run is only kept out if the one ahead of it takes more than 5 s.
+  delay = each(0s, 6s)
+  scenarios.run(
+    main,
+    autostart: false,
+    files: files,
+    other_programs: _ => lone_stockroom(delay),
+    () => {
+      results =
+        simulate(only: [], () => tasks.map_index(3, at => run_command(key_with(journals[at]))))
+      expect read_file("overlapped") is none and keyed() == one_order_keyed
+
+      // One journal's runs key the order, and the others that get a turn leave it for a clerk.
+      winner =
+        results.find_where(result => result.exit_code == 0) else panic("one of them keyed it")
+      for at, result in results {
+        if result.exit_code == 2 {
+          expect result.stdout == "" and [journal_in_use, program_in_use].has(result.stderr)
+        } else if journals[at] == journals[winner] {
+          expect result.exit_code == 0
+        } else {
+          expect result.exit_code == 1
+            and result.stdout.count("wasn't keyed with this journal") == 2
+        }
       }
-    }
-  })
+    },
+  )
 }
 
 test "a clerk's edit that races with a restart is never written over" {
