@@ -1,64 +1,28 @@
 // These tests run the real driver and the real stand-in together, on a simulated machine.
-import json
 import tasks
 import server/scenarios {
-  CommandResult, HostProcess, becomes_true, power_loss, read_file, read_file_bytes, remove_file,
-  run_command, start_command, wait, write_file,
+  CommandResult, becomes_true, power_loss, read_file, read_file_bytes, remove_file, run_command,
+  start_command, wait, write_file,
+}
+import ./end_to_end/support/examples {
+  demo_depot, demo_keyed, demo_orders, demo_report, f2_rows, header, one_order, one_order_keyed,
+}
+import ./end_to_end/support/expectations {
+  damage_warning, expect_done, expect_left_alone, expect_listing, expect_no_change, journal_in_use,
+  once_closed, program_in_use, reentry_warning, salt_warning,
 }
 import ./end_to_end/support/listing { ids_in, rows_in, totals_in, units_in }
+import ./end_to_end/support/machine {
+  by_hand, change_records, clerk_commands, cut_after, end_next_stock_program,
+  hang_next_stock_program, key_command, key_with, keyed, put_in_depot, records, settle_command,
+  start_hung_run, with_depot,
+}
 import ./model { Model }
 import ./scripted
-import ./stockroom/depot { Depot, Line, Product, Quantity, Status }
+import ./stockroom/depot { Line, Product, Quantity, Status }
 import ./stockroom/main as stockroom
 
 with scenarios
-
-const demo_depot: [u8] = embed "../demo/depot.json"
-const demo_orders: [u8] = embed "../demo/orders.csv"
-
-const header = "order,customer,product,units\n"
-const key_command = "key orders.csv --journal j --operator robot --run stockroom -- d"
-
-fn with_depot(orders_file: [u8], scene: fn()) {
-  scenarios.run(
-    main,
-    autostart: false,
-    files: [("d/depot.json", demo_depot), ("orders.csv", orders_file)],
-    other_programs: _ => stockroom.main(),
-    scene,
-  )
-}
-
-fn records() -> Depot {
-  json.decode<Depot>(read_file("d/depot.json") else panic("it's there"))
-}
-
-// What's really in the stock program, with a line for each order.
-fn keyed() -> List<Text> {
-  records().orders.map((_, order) => {
-    lines = order.lines.map(line => " {line.product}:{line.allocated}/{line.packs}")
-    "{order.customer} {order.status.name}{lines.join("")}"
-  })
-}
-
-const demo_keyed: List<Text> = ["C100 released BEANS:2/2 RICE:5/5", "C200 released OIL:3/4"]
-
-const demo_report = """
-  ORDER  CUSTOMER  TAG           NUMBER  PRODUCT  ORDERED  SUPPLIED  SHORTED  UNRESOLVED  NOTE
-  F1     C100      K32XC2TLVQV6  1001    BEANS         30        24        6           0  6 over whole packs of 12
-  F1     C100      K32XC2TLVQV6  1001    RICE           5         5        0           0
-  F2     C200      KRYW6GM2QEMQ  1002    OIL           24        18        6           0  6 out of stock
-  F2     C200      KRYW6GM2QEMQ  1002    TEA           10         0        0          10  clerk: no such product
-  F2     C200      KRYW6GM2QEMQ  1002    BEANS          4         0        4           0  less than a pack
-  F3     C999      KPSLOWAWMS5I  -       RICE           8         0        0           8  clerk: no such customer
-
-  PRODUCT  ORDERED  SUPPLIED  SHORTED  UNRESOLVED
-  BEANS         34        24       10           0
-  OIL           24        18        6           0
-  RICE          13         5        0           8
-  TEA           10         0        0          10
-
-  """
 
 test "orders are keyed and listed, and running it again changes nothing" {
   with_depot(demo_orders, () => {
@@ -157,10 +121,6 @@ test "a journal that's missing or damaged isn't reported as empty" {
   })
 }
 
-fn damage_warning(size: Int) -> Text {
-  "keyonce: the journal's end is torn or damaged, so its last {size} bytes are dropped. A hand-over or another clerk's command may be lost, so repeat those before running the latest files again.\n"
-}
-
 test "a journal that's zeros from byte 100 on gets a warning from report and from key" {
   with_depot(demo_orders, () => {
     expect run_command(key_command).exit_code == 1
@@ -202,58 +162,6 @@ test "an old journal still opens, and a torn end adds only the warning" {
       expect result.stderr == if torn == 0 { "" } else { damage_warning(40) }
     }
   })
-}
-
-// The driver saves this order in four changes: its heading, each line, and its release.
-const one_order: Text = header + "F1,C100,BEANS,30\nF1,C100,RICE,5\n"
-const one_order_keyed: List<Text> = ["C100 released BEANS:2/2 RICE:5/5"]
-
-// Runs the driver until the stock program dies, with this many changes saved and the last of them
-// not confirmed. Then the whole machine loses power.
-fn cut_after(saves: Int) {
-  expect run_command("{key_command} --cut {saves}").exit_code == 3
-  power_loss()
-}
-
-// A person uses the stock program, and types each word and then Enter.
-fn by_hand(words: Str) {
-  typed = words.replace(" ", "\r") + "\r"
-  expect run_command("d", input: typed, program: "stockroom").exit_code == 0
-}
-
-// The next time that the stock program is started, it ends without showing anything.
-fn end_next_stock_program() { Exec.register_once("stockroom", exec.Script { steps: [] }) }
-
-// The next time that it's started, it shows REINDEXING and never gives a prompt.
-fn hang_next_stock_program() {
-  Exec.register_once("stockroom", exec.Script { steps: [:stdout("REINDEXING"), :sleep(1h)] })
-}
-
-// Returns a run that's waiting for a hung stock program, and so holds both of its locks.
-fn start_hung_run(command: Str) -> HostProcess {
-  hang_next_stock_program()
-  stuck = start_command(command)
-  wait(1s)
-  stuck
-}
-
-fn change_records(change: fn(edit Depot)) {
-  var changed = records()
-  change(edit changed)
-  write_file("d/depot.json", json.encode(changed))
-}
-
-// Runs the driver, and expects it to leave all of `one_order` without touching anything.
-fn expect_left_alone(exit_code: Int, note: Str) {
-  before = records()
-  result = run_command(key_command)
-  expect records() == before
-  expect result.exit_code == exit_code and result.stdout.count(note) == 2
-  expect result.stdout.ends_with("""
-    BEANS         30         0        0          30
-    RICE           5         0        0           5
-
-    """)
 }
 
 test "a change that went in unconfirmed isn't made again" {
@@ -328,10 +236,6 @@ test "an order whose tag was removed or copied isn't entered again" {
     by_hand("ann {words} 9")
     expect_left_alone(1, note)
   })
-}
-
-fn reentry_warning(id: Str) -> Text {
-  "keyonce: order {id} for C100 is being entered again, since an earlier run began it and its tag can't be found. Check that it isn't there under another reference.\n"
 }
 
 test "a doubtful order that a clerk has retagged is entered again, with a warning" {
@@ -521,9 +425,6 @@ test "whatever fails, and whichever file comes next, some run lists how each ord
   })
 }
 
-const journal_in_use: Text = "keyonce: another run is using the journal\n"
-const program_in_use: Text = "keyonce: another run is using the stock program\n"
-
 test "several runs at once key each order once" {
   with_depot(one_order, () => {
     results = simulate(only: [], () => tasks.map_index(3, _ => run_command(key_command)))
@@ -547,10 +448,6 @@ test "a run waits 5 s for another, and then stops without keying anything" {
     expect patient.wait_for_exit(1m) == 0
     expect keyed() == one_order_keyed
   })
-}
-
-fn key_with(journal_folder: Str) -> Text {
-  key_command.replace("--journal j", "--journal {journal_folder}")
 }
 
 test "a run with another journal waits 5 s for the stock program, and then keys nothing" {
@@ -663,26 +560,6 @@ test "orders wait if the stock program never lets it sign on" {
     expect run_command(key_command).exit_code == 0
     expect keyed() == one_order_keyed
   })
-}
-
-// Expects a clerk's command to list these rows, and to leave the stock program's records alone.
-// Repeating it after a power cut has to list them again, and change nothing.
-fn expect_done(command: Str, rows: [Text]) {
-  before = records()
-  result = run_command(command)
-  expect result.exit_code == 0 and result.stderr == "" and rows_in(result.stdout) == rows
-
-  journaled = read_file("j/orders.journal")
-  power_loss()
-  expect read_file("j/orders.journal") == journaled
-  expect run_command(command) == result
-  expect read_file("j/orders.journal") == journaled and records() == before
-}
-
-fn expect_no_change(command: Str, message: Str, exit_code: Int = 2) {
-  before = (records(), read_file("j/orders.journal"))
-  expect run_command(command) == CommandResult { exit_code, stderr: "keyonce: {message}\n" }
-  expect (records(), read_file("j/orders.journal")) == before
 }
 
 test "an order that's handed over is never keyed again, however far it had got" {
@@ -812,12 +689,6 @@ test "an order that may have gone in can't be retried" {
   })
 }
 
-// F2's rows in the demo, with this end to the one for its unknown product.
-fn f2_rows(tea: Str) -> List<Text> {
-  rows = rows_in(demo_report)
-  [rows[2], "F2 C200 KRYW6GM2QEMQ 1002 TEA 10 {tea}", rows[4]]
-}
-
 test "once the clerk's rows are written off, nothing is open, or keyed again" {
   with_depot(demo_orders, () => {
     expect run_command(key_command).exit_code == 1
@@ -865,8 +736,6 @@ test "an order with no clerk rows can't be written off" {
     )
   })
 }
-
-fn settle_command(words: Str) -> Text { key_command.replace("key orders.csv", "settle {words}") }
 
 test "an order that a clerk finished is settled from its own number" {
   with_depot(demo_orders, () => {
@@ -1016,17 +885,6 @@ const unclosed_history = History {
       ]),
     ),
   ],
-}
-
-fn put_in_depot(number: Int, order: depot.Order) {
-  change_records((edit depot) => depot.orders[number] = order)
-}
-
-const salt_warning: Text =
-  "keyonce: order F1 didn't ask for SALT, so a released line for it isn't counted\n"
-
-fn expect_listing(command: Str, exit_code: Int, stdout: Str, stderr: Str = "") {
-  expect run_command(command) == CommandResult { exit_code, stdout, stderr }
 }
 
 test "a clerk's round closes out an old journal" {
@@ -1187,10 +1045,6 @@ test "reopen changes nothing for an order that isn't closed" {
     expect_done("reopen F3 --journal j", rows_in(demo_report)[5..])
     expect read_file("j/orders.journal") == journaled
   })
-}
-
-fn once_closed(id: Str, advice: Str) -> Text {
-  "order {id} can't be retried, since it was once settled or written off. If goods are still owed, {advice}key it by hand and settle it"
 }
 
 test "an order that went out by hand and was settled isn't sent again once it's reopened" {
@@ -1546,14 +1400,6 @@ test "only settle waits for the stock program" {
     }
   })
 }
-
-const clerk_commands: List<Text> = [
-  "hand-over F1 --journal j",
-  "retry F1 --journal j",
-  "write-off F1 --journal j",
-  settle_command("F1"),
-  "reopen F1 --journal j",
-]
 
 test "a clerk's command needs a journal that has the order" {
   with_depot(header + "F2,C100,RICE,1\n", () => {
