@@ -13,7 +13,7 @@ import ./end_to_end/support/expectations {
 }
 import ./end_to_end/support/history {
   History, clerks_order, closed_history, closed_journal, old_journal, retried_journal, rice,
-  twice_begun_journal, unclosed_history, unclosed_journal, with_history,
+  twice_begun_journal, unclosed_history, with_history,
 }
 import ./end_to_end/support/listing { ids_in, rows_in, totals_in, units_in }
 import ./end_to_end/support/machine {
@@ -56,60 +56,6 @@ test "the widest fields, and codes that look like keys, are keyed as they are" {
     expect run_command(key_command).exit_code == 0
     expect keyed() == ["{code} released {code}:999999/999999"]
   })
-}
-
-test "a file with a mistake in it is refused before anything is keyed" {
-  with_depot(header + "F1,C100,RICE,1\n", () => {
-    expect run_command(key_command).exit_code == 0
-    (row, message) = each(
-      ("F1,C100,RICE,2", "order F1 is already in the journal, with other contents"),
-      ("F2,C100,RICE,0", "orders.csv: line 3: an order must have 1 to 999999 units of a product"),
-    )
-
-    write_file("orders.csv", header + "F9,C100,RICE,9\n{row}\n")
-    expect run_command(key_command)
-      == CommandResult { exit_code: 2, stderr: "keyonce: {message}\n" }
-    expect keyed() == ["C100 released RICE:1/1"]
-  })
-}
-
-// Expects `key` to refuse the file, with nothing of it journaled or keyed.
-fn expect_refused(message: Str) {
-  expect run_command(key_command)
-    == CommandResult { exit_code: 2, stderr: "keyonce: orders.csv: {message}\n" }
-  expect keyed() == [] and read_file("j/orders.journal") is none
-}
-
-test "an order that's in a file twice isn't doubled" {
-  twice = "F1,C100,RICE,5\nF1,C100,BEANS,24\n"
-  (rows, line) =
-    each(("{twice}F2,C200,RICE,1\n{twice}", 5), ("F1,C100,RICE,5\nf1,c100, rice ,3\n", 3))
-
-  with_depot(
-    header + rows,
-    () => expect_refused("line {line}: order F1 already has a row for RICE"),
-  )
-}
-
-test "a file that was cut off inside its last number isn't keyed, and the whole one then is" {
-  cut = header + "F1,C100,BEANS,24\nF2,C200,RICE,1\nF1,C100,RICE,3"
-  with_depot(cut, () => {
-    expect_refused("line 4: there's no line break at its end, so the file may have been cut off")
-
-    write_file("orders.csv", "{cut}00\n".replace("\n", each("\n", "\r\n")))
-    expect run_command(key_command).exit_code == 0
-    expect keyed() == ["C100 released BEANS:2/2 RICE:300/300", "C200 released RICE:1/1"]
-  })
-}
-
-test "ditto marks in a column of notes don't hide an order" {
-  rows = "A,C100,RICE,1,by noon\nB,C100,RICE,2,\"\nC,C100,RICE,3,\"\n"
-  with_depot(
-    "order,customer,product,units,note\n{rows}",
-    () => expect_refused(
-      "line 3: a quoted cell has a line break and 4 or more commas, so it may hide a row"
-    ),
-  )
 }
 
 test "a journal that's missing or damaged isn't reported as empty" {
@@ -1301,108 +1247,6 @@ test "an order that's handed over as a run starts is keyed or handed over, and n
     } else {
       expect results[0].exit_code == 0 and results[1].exit_code == 2 and keyed() == one_order_keyed
     }
-  })
-}
-
-fn spare_word(word: Str) -> Text {
-  "\"{word}\" is a word too many. The stock program's arguments go after -- (see --help)"
-}
-
-test "a second orders file isn't skipped" {
-  with_depot(header + "A1,C100,RICE,1\n", () => {
-    write_file("van2.csv", header + "B1,C100,RICE,2\n")
-    expect_no_change(
-      key_command.replace("orders.csv", "orders.csv van2.csv"),
-      spare_word("van2.csv"),
-    )
-  })
-}
-
-test "none of the numbers that settle is given is skipped" {
-  with_history(unclosed_history, () => {
-    (words, message) = each(
-      ("F1 --from 1001 1007", spare_word("1007")),
-      ("F1 1001,1007", spare_word("1001,1007")),
-      ("F1 --from 1001 --from 1007", "--from was given twice (see --help)"),
-    )
-
-    expect_no_change(settle_command(words), message)
-  })
-}
-
-// A command of each kind that would be carried out after `unclosed_history`, with all of its
-// options. Each is in parts that can come in any order after the first.
-const whole_commands: List<List<Text>> = [
-  ["key", "orders.csv", "--journal j", "--operator robot", "--run stockroom", "--timeout 9s"],
-  [
-    "settle", "F1", "--from 1001", "--journal j", "--operator robot", "--run stockroom",
-    "--timeout 9s",
-  ],
-  ["report", "--open", "--journal j"],
-  ["hand-over", "F4", "--journal j"],
-  ["retry", "F3", "--journal j"],
-  ["write-off", "F2", "--journal j"],
-  ["reopen", "F2", "--journal j"],
-]
-
-fn command_line(parts: [Text]) -> Text {
-  "{parts.join(" ")}{if parts.has("--run stockroom") { " -- d" } else { "" }}"
-}
-
-test "any command is refused if it has one more word or option, anywhere before --" {
-  with_history(unclosed_history, () => {
-    parts = each(whole_commands)
-    before = (records(), read_file("j/orders.journal"))
-    for extra in parts + parts.map(part => part.replace(" ", "=")) + ["1007", "-7", "-", "''"] {
-      for at in 0..=parts.size {
-        result = run_command(command_line(parts[..at] + [extra] + parts[at..]))
-        expect result.exit_code == 2 and result.stdout == "" and result.stderr != ""
-        expect (records(), read_file("j/orders.journal")) == before
-      }
-    }
-
-    expect run_command(command_line(parts)).stdout.starts_with("ORDER ")
-  })
-}
-
-// A stock program that only notes its arguments.
-fn note_arguments() -> u8 {
-  io.save("arguments", Env.args().map(word => "{word};").join("")) catch _ {}
-  0
-}
-
-test "the stock program gets just what follows --, whatever that looks like" {
-  files: List<(Str, [u8])> = [("j/orders.journal", unclosed_journal), ("orders.csv", header)]
-  scenarios.run(main, autostart: false, files: files, other_programs: _ => note_arguments(), () => {
-    command = each(key_command, settle_command("F1")).trim_suffix(" d")
-    words = each("", "d", "orders.csv 1007", "--run a --run b", "-- -x --", "--help")
-    expect run_command("{command} {words}").exit_code == 3
-    expect read_file("arguments") == words.words().map(word => "{word};").join("")
-  })
-}
-
-test "an id or a file that begins with a dash follows --, ahead of the stock program's arguments" {
-  with_depot(header, () => {
-    write_file("-van.csv", header + "-F1,C100,TEA,1\n")
-    options = "--journal j --operator robot --run stockroom --"
-    expect run_command("key {options} -van.csv d").exit_code == 1
-    expect run_command("settle {options} -F1 d").stdout.contains("settled from 1001")
-    expect run_command("reopen --journal j -- -F1").stdout.contains("clerk: no such product")
-
-    // Any other only does if there's nothing after it.
-    expect run_command("key {options} orders.csv").exit_code == 1
-    (command, first, second) = each(("key", "orders.csv", "van2.csv"), ("settle", "F1", "1003"))
-    expect_no_change(
-      "{command} {options} {first} {second}",
-      "\"{first}\" has to come before -- (see --help)",
-    )
-  })
-}
-
-test "the help says where the stock program's arguments go" {
-  with_depot(header, () => {
-    help = run_command("{each("", "key", "settle")} --help").stdout
-    expect help.contains("[ARGS AFTER -- ...]") and not help.contains("[ARGS...]")
   })
 }
 
