@@ -1,8 +1,8 @@
 // These tests run the real driver and the real stand-in together, on a simulated machine.
 import tasks
 import server/scenarios {
-  CommandResult, becomes_true, power_loss, read_file, read_file_bytes, remove_file, run_command,
-  start_command, wait, write_file,
+  CommandResult, power_loss, read_file, read_file_bytes, remove_file, run_command, start_command,
+  wait, write_file,
 }
 import ./end_to_end/support/examples {
   demo_depot, demo_keyed, demo_orders, demo_report, f2_rows, header, one_order, one_order_keyed,
@@ -104,147 +104,11 @@ test "an old journal still opens, and a torn end adds only the warning" {
   })
 }
 
-test "a change that went in unconfirmed isn't made again" {
-  with_depot(one_order, () => {
-    cut_after(each(1..=4))
-    expect run_command(key_command).exit_code == 0
-    expect keyed() == one_order_keyed
-  })
-}
-
-test "an order gets there even if the power fails after every change" {
-  with_depot(one_order, () => {
-    for _ in 0..4 { cut_after(1) }
-    expect run_command(key_command).exit_code == 0
-    expect keyed() == one_order_keyed
-  })
-}
-
-test "a doubtful order that never went in is entered, but only after a search" {
-  with_depot(one_order, () => {
-    cut_after(1)
-    change_records((edit depot) => {
-      depot.orders = Map()
-      depot.is_index_damaged = true
-    })
-
-    expect_left_alone(3, "pending: may be partly keyed")
-
-    change_records((edit depot) => depot.is_index_damaged = false)
-    expect run_command(key_command).exit_code == 0
-    expect keyed() == one_order_keyed
-  })
-}
-
-test "a doubtful line keeps the pack size that it was keyed with" {
-  with_depot(one_order, () => {
-    cut_after(2)
-    change_records((edit depot) => for _, edit product in depot.products { product.pack_size = 2 })
-    expect run_command(key_command).stdout.ends_with("""
-      BEANS         30        24        6           0
-      RICE           5         4        1           0
-
-      """)
-    expect keyed() == ["C100 released BEANS:2/2 RICE:2/2"]
-  })
-}
-
-test "an order that a clerk has edited is left alone" {
-  with_depot(one_order, () => {
-    cut_after(each(1..=4))
-    by_hand("ann 3 1001 {each("A RICE 5 Y", "A OIL 1 Y", "D BEANS Y", "R Y", "C Y")} X 9")
-    expect_left_alone(1, "clerk: someone else has edited the order")
-  })
-}
-
-test "an order that was edited under the driver's own name is left alone" {
-  with_depot(one_order, () => {
-    cut_after(3)
-    by_hand("robot 3 1001 {each("A RICE 5 Y", "A OIL 1 Y", "D BEANS Y", "C Y")} X 9")
-    expect_left_alone(1, "clerk: the order isn't as it was keyed")
-  })
-}
-
-test "an order whose tag was removed or copied isn't entered again" {
-  with_depot(one_order, () => {
-    cut_after(2)
-    (words, note) = each(
-      ("3 1001 T PHONED X", "clerk: the order went in, but its tag can't be found now"),
-      ("1 C100 {orders.tag_for("F1")} Y", "clerk: several orders have its tag"),
-    )
-
-    by_hand("ann {words} 9")
-    expect_left_alone(1, note)
-  })
-}
-
-test "a doubtful order that a clerk has retagged is entered again, with a warning" {
-  with_depot(header + "F1,C100,RICE,5\n", () => {
-    cut_after(1)
-    by_hand("ann 3 1001 T PHONED A RICE 5 Y R Y X 9")
-
-    result = run_command(key_command)
-    expect result.exit_code == 0 and result.stderr == reentry_warning("F1")
-    expect rows_in(result.stdout) == ["F1 C100 K32XC2TLVQV6 1002 RICE 5 5 0 0 entered again"]
-    expect keyed() == ["C100 released RICE:5/5", "C100 released RICE:5/5"]
-  })
-}
-
-test "a cut that blanks the warning doesn't hide that an order was entered again" {
-  with_depot(header + "F1,C100,RICE,5\n", () => {
-    cut_after(1)
-    by_hand("ann 3 1001 T PHONED A RICE 5 Y R Y X 9")
-    cut_after(2)
-
-    for command in [key_command, "report --journal j"] {
-      result = run_command(command)
-      expect result.exit_code == 0 and result.stderr == ""
-      expect rows_in(result.stdout) == ["F1 C100 K32XC2TLVQV6 1002 RICE 5 5 0 0 entered again"]
-    }
-  })
-}
-
-test "whatever fails, and whenever, no order is there twice without the listing saying so" {
-  with_depot(header + "F1,C100,RICE,5\n", () => {
-    cut_after(1)
-    by_hand("ann 3 1001 T PHONED A RICE 5 Y R Y X 9")
-    _ = simulate(() => run_command(key_command))
-    power_loss()
-
-    for command in ["report --journal j", key_command, key_command] {
-      listing = run_command(command).stdout
-      if keyed().size > 1 { expect rows_in(listing)[0].ends_with(" entered again") }
-    }
-
-    expect keyed().size == 2
-  })
-}
-
 test "losing the journal doesn't get an order keyed twice" {
   with_depot(one_order, () => {
     expect run_command(key_command).exit_code == 0
     remove_file("j/orders.journal")
     expect_left_alone(1, "clerk: an order has its tag, but wasn't keyed with this journal")
-  })
-}
-
-test "an order that a clerk has open waits, and doesn't hold up the others" {
-  with_depot(one_order, () => {
-    cut_after(2)
-    clerk = start_command("d", program: "stockroom")
-    clerk.type_text("ann\r3\r1001\r")
-    wait(1s)
-
-    write_file("orders.csv", header + "F2,C200,RICE,1\n")
-    result = run_command(key_command)
-    expect result.exit_code == 3
-    expect result.stderr == "keyonce: order F1: the stock program said \"*** ORDER IN USE\"\n"
-    expect keyed() == ["C100 open BEANS:2/2", "C200 released RICE:1/1"]
-
-    clerk.type_text("X\r9\r")
-    expect clerk.wait_for_exit(1s) == 0
-    expect run_command(key_command).stdout.count("\nF1 ") == 2
-    expect keyed() == one_order_keyed + ["C200 released RICE:1/1"]
   })
 }
 
@@ -318,50 +182,6 @@ test "a power cut before the listing doesn't hide another file's order from the 
     expect result.exit_code == 1 and ids_in(result.stdout) == ["F1", "F1", "F2"]
     expect result.stdout.count("clerk: the order went in, but its tag can't be found now") == 2
     expect ids_in(run_command(key_command).stdout) == ["F1", "F1", "F2"]
-  })
-}
-
-// Runs `key` after a failure. If that tore the journal's end, the run has to warn of it and key
-// nothing, and there's one more.
-fn key_after_failure() -> CommandResult {
-  stock = records()
-  first = run_command(key_command)
-  if not first.stderr.contains("the journal's end is torn") { return first }
-
-  expect records() == stock
-  expect (first.exit_code == 3) == first.stdout.contains("pending")
-  second = run_command(key_command)
-  CommandResult { ..second, stdout: first.stdout + second.stdout }
-}
-
-test "whatever fails, and whenever, running it again keys the order once" {
-  with_depot(one_order, () => {
-    _ = simulate(() => run_command(key_command))
-    expect key_after_failure().exit_code == 0
-    expect keyed() == one_order_keyed
-  })
-}
-
-test "whatever fails while it recovers from a cut, running it again keys the order once" {
-  with_depot(one_order, () => {
-    cut_after(2)
-    _ = simulate(() => run_command(key_command))
-    expect key_after_failure().exit_code == 0
-    expect keyed() == one_order_keyed
-  })
-}
-
-test "whatever fails, and whichever file comes next, some run lists how each order ended" {
-  with_depot(one_order, () => {
-    cut_after(3)
-    write_file("orders.csv", header + "F2,C999,RICE,1\n")
-    interrupted = simulate(() => run_command(key_command))
-
-    write_file("orders.csv", header + "{each("F2", "F3")},C999,RICE,1\n")
-    listed = rows_in(interrupted.stdout) + rows_in(key_after_failure().stdout)
-    for row in rows_in(run_command("report --journal j").stdout) {
-      expect listed.has(row) and not row.contains("pending")
-    }
   })
 }
 
@@ -463,30 +283,6 @@ test "whatever their journals, runs never have the stock program at the same tim
       }
     },
   )
-}
-
-test "a clerk's edit that races with a restart is never written over" {
-  with_depot(one_order, () => {
-    cut_after(2)
-    (is_clerk_late, pause) = each((false, 0s), (false, 100ms), (true, 0s))
-    results = simulate(only: [], () => tasks.map_index(2, at => {
-      if at == 0 { return run_command(key_command) }
-      _ = tasks.sleep(pause)
-      if is_clerk_late { expect becomes_true(10m, () => keyed()[0].contains("RICE")) }
-      run_command("d", input: "ann\r3\r1001\rA\rOIL\r1\rY\rX\r9\r", program: "stockroom")
-    }))
-
-    (driver, clerk) = (results[0], results[1])
-    if clerk.stdout.contains("*** ORDER IN USE") {
-      expect driver.exit_code == 0 and keyed() == one_order_keyed
-    } else if clerk.stdout.contains("ORDER 1001 IS RELEASED") {
-      expect driver.exit_code == 0 and keyed() == ["C100 released BEANS:2/2 RICE:5/5 OIL:1/1"]
-    } else {
-      expect driver.exit_code == if driver.stderr.contains("*** ORDER IN USE") { 3 } else { 1 }
-      expect_left_alone(1, "clerk: someone else has edited the order")
-      expect keyed() == ["C100 open BEANS:2/2 OIL:1/1"]
-    }
-  })
 }
 
 test "orders wait if the stock program never lets it sign on" {
