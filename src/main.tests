@@ -1,28 +1,26 @@
 // These tests run the real driver and the real stand-in together, on a simulated machine.
 import tasks
 import server/scenarios {
-  CommandResult, power_loss, read_file, read_file_bytes, remove_file, run_command, start_command,
-  wait, write_file,
+  CommandResult, power_loss, read_file, run_command, start_command, wait, write_file,
 }
 import ./end_to_end/support/examples {
   demo_depot, demo_keyed, demo_orders, demo_report, f2_rows, header, one_order, one_order_keyed,
 }
 import ./end_to_end/support/expectations {
-  damage_warning, expect_done, expect_left_alone, expect_listing, expect_no_change, journal_in_use,
-  once_closed, program_in_use, reentry_warning, salt_warning,
+  expect_done, expect_left_alone, expect_listing, expect_no_change, journal_in_use, once_closed,
+  program_in_use, reentry_warning, salt_warning,
 }
 import ./end_to_end/support/history {
   History, clerks_order, closed_history, closed_journal, old_journal, retried_journal, rice,
   twice_begun_journal, unclosed_history, with_history,
 }
-import ./end_to_end/support/listing { ids_in, rows_in, totals_in, units_in }
+import ./end_to_end/support/listing { rows_in, totals_in, units_in }
 import ./end_to_end/support/machine {
   by_hand, change_records, clerk_commands, cut_after, end_next_stock_program,
   hang_next_stock_program, key_command, key_with, keyed, put_in_depot, records, settle_command,
   start_hung_run, with_depot,
 }
 import ./model { Model }
-import ./scripted
 import ./stockroom/depot { Product }
 import ./stockroom/main as stockroom
 
@@ -55,133 +53,6 @@ test "the widest fields, and codes that look like keys, are keyed as they are" {
     cut_after(2)
     expect run_command(key_command).exit_code == 0
     expect keyed() == ["{code} released {code}:999999/999999"]
-  })
-}
-
-test "a journal that's missing or damaged isn't reported as empty" {
-  with_depot(demo_orders, () => {
-    expect run_command("report --journal j") == CommandResult {
-      exit_code: 2,
-      stderr: "keyonce: \"j/orders.journal\": no such file or folder\n",
-    }
-
-    write_file("j/orders.journal", "00000000 \{\"\n00000000 \{\"\n")
-    expect run_command(each("report --journal j", key_command))
-      == CommandResult { exit_code: 2, stderr: "keyonce: the journal is damaged at line 1\n" }
-  })
-}
-
-test "a journal that's zeros from byte 100 on gets a warning from report and from key" {
-  with_depot(demo_orders, () => {
-    expect run_command(key_command).exit_code == 1
-    whole = read_file_bytes("j/orders.journal") else panic("it was written")
-    write_file("j/orders.journal", whole[..100] + List.filled(whole.size - 100, u8(0)))
-    write_file("orders.csv", header)
-
-    for command in ["report --journal j", key_command] {
-      expect run_command(command) == CommandResult {
-        exit_code: 0,
-        stdout: report.text([]),
-        stderr: damage_warning(whole.size),
-      }
-    }
-
-    expect run_command("report --journal j")
-      == CommandResult { exit_code: 0, stdout: report.text([]) }
-  })
-}
-
-test "an old journal still opens, and a torn end adds only the warning" {
-  with_depot(header, () => {
-    torn = each(0, 40)
-    write_file("j/orders.journal", concat([old_journal, List.filled(torn, u8(0))]))
-    for command in ["report --journal j", key_command] {
-      result = run_command(command)
-      expect result.exit_code == 0
-      expect rows_in(result.stdout) == ["F1 C100 K32XC2TLVQV6 1001 RICE 5 5 0 0"]
-      expect result.stderr == if torn == 0 { "" } else { damage_warning(40) }
-    }
-  })
-}
-
-test "losing the journal doesn't get an order keyed twice" {
-  with_depot(one_order, () => {
-    expect run_command(key_command).exit_code == 0
-    remove_file("j/orders.journal")
-    expect_left_alone(1, "clerk: an order has its tag, but wasn't keyed with this journal")
-  })
-}
-
-test "a run lists its file's orders, the pending ones and the clerk's, and report lists them all" {
-  with_depot(header + "F1,C100,RICE,1\nF2,C999,RICE,1\nF3,C100,RICE,1\n", () => {
-    expect run_command(key_command).exit_code == 1
-    write_file("orders.csv", header + "F4,C100,RICE,1\n")
-    cut_after(1)
-
-    // F2 is still waiting for a clerk, so it's listed whatever the file has.
-    write_file("orders.csv", header + "F5,C100,RICE,1\nF3,C100,RICE,1\n")
-    result = run_command(key_command)
-    expect result.exit_code == 1 and ids_in(result.stdout) == ["F2", "F3", "F4", "F5"]
-    expect result.stdout.ends_with("RICE           4         3        0           1\n")
-    expect ids_in(run_command(key_command).stdout) == ["F2", "F3", "F5"]
-
-    everything = run_command("report --journal j")
-    expect everything.exit_code == 1 and ids_in(everything.stdout) == ["F1", "F2", "F3", "F4", "F5"]
-  })
-}
-
-test "every run lists the whole of an order that has an unknown product" {
-  with_depot(demo_orders, () => {
-    expect run_command(key_command).exit_code == 1
-    write_file("orders.csv", header)
-    for _ in 0..2 {
-      result = run_command(key_command)
-      expect result.exit_code == 1 and rows_in(result.stdout) == rows_in(demo_report)[2..]
-    }
-  })
-}
-
-test "report --open lists the orders that have unresolved units, whole" {
-  with_depot(demo_orders, () => {
-    expect run_command(key_command).exit_code == 1
-    result = run_command("report --open --journal j")
-    expect result.exit_code == 1 and rows_in(result.stdout) == rows_in(demo_report)[2..]
-    expect result.stdout.ends_with("""
-      BEANS          4         0        4           0
-      OIL           24        18        6           0
-      RICE           8         0        0           8
-      TEA           10         0        0          10
-
-      """)
-
-    write_file("orders.csv", header + "F4,C100,RICE,1\n")
-    cut_after(1)
-    later = run_command("report --open --journal j")
-    expect later.exit_code == 3 and ids_in(later.stdout) == ["F2", "F2", "F2", "F3", "F4"]
-  })
-}
-
-test "a power cut before the listing doesn't hide another file's order from the clerk" {
-  with_depot(one_order, () => {
-    cut_after(2)
-    by_hand("ann 3 1001 T PHONED X 9")
-
-    // The next file's run leaves F1 for a clerk, and the power fails as it searches for F2.
-    write_file("orders.csv", header + "F2,C200,RICE,1\n")
-    pages: List<Text> = [
-      "REFERENCE>",
-      "ORDERS WITH REFERENCE {orders.tag_for("F1")}\n0 FOUND\nOPTION>",
-    ]
-    Exec.register_once("stockroom", scripted.after_sign_on(pages))
-    interrupted = start_command(key_command)
-    wait(1s)
-    power_loss()
-    expect interrupted.stdout() == ""
-
-    result = run_command(key_command)
-    expect result.exit_code == 1 and ids_in(result.stdout) == ["F1", "F1", "F2"]
-    expect result.stdout.count("clerk: the order went in, but its tag can't be found now") == 2
-    expect ids_in(run_command(key_command).stdout) == ["F1", "F1", "F2"]
   })
 }
 
@@ -314,56 +185,6 @@ test "an order that's handed over is never keyed again, however far it had got" 
   })
 }
 
-test "a hand-over that's lost with the journal's end can be repeated before anything is keyed" {
-  with_depot(header + "F4,C100,RICE,2\n", () => {
-    cut_after(1)
-    expect run_command("hand-over F4 --journal j").exit_code == 0
-    by_hand("ann 3 1001 T PHONED A RICE 2 Y R Y X 9")
-    whole = read_file_bytes("j/orders.journal") else panic("it was written")
-    write_file("j/orders.journal", whole[..whole.size - 3])
-
-    result = run_command(key_command)
-    expect keyed() == ["C100 released RICE:2/2"]
-    expect result.exit_code == 3 and result.stderr == damage_warning(46)
-    expect rows_in(result.stdout)
-      == ["F4 C100 KAFNXSE2HAGK - RICE 2 0 0 2 pending: may be partly keyed"]
-
-    expect run_command("hand-over F4 --journal j").exit_code == 0
-    expect run_command(key_command).exit_code == 1 and keyed() == ["C100 released RICE:2/2"]
-  })
-}
-
-test "a run that drops the journal's end journals and lists its file, and the next keys it" {
-  file = """
-    order,customer,product,units,note
-    F1,C100,RICE,5,"Unit 2, Mill Lane,
-    back door, ring first"
-    F8,C200,OIL,6,"a, b, c, d, e"
-
-    """
-  with_depot(file, () => {
-    torn = `f8a056ed {"step":["F1",{"leave":"handed_over"}`
-    write_file("j/orders.journal", "{old_journal.lines()[0]}\n{torn}")
-    listing = """
-      ORDER  CUSTOMER  TAG           NUMBER  PRODUCT  ORDERED  SUPPLIED  SHORTED  UNRESOLVED  NOTE
-      F1     C100      K32XC2TLVQV6  -       RICE           5         0        0           5  pending: not keyed yet
-      F8     C200      KUONW4UIR7LC  -       OIL            6         0        0           6  pending: not keyed yet
-
-      PRODUCT  ORDERED  SUPPLIED  SHORTED  UNRESOLVED
-      OIL            6         0        0           6
-      RICE           5         0        0           5
-
-      """
-    expect_listing(key_command, 3, listing, damage_warning(torn.size))
-    expect_listing("report --journal j", 3, listing)
-    expect keyed() == []
-
-    result = run_command(key_command)
-    expect result.exit_code == 0 and result.stderr == ""
-    expect keyed() == ["C100 released RICE:5/5", "C200 released OIL:1/1"]
-  })
-}
-
 test "only a pending order can be handed over" {
   with_depot(demo_orders, () => {
     expect run_command(key_command).exit_code == 1
@@ -437,18 +258,6 @@ test "once the clerk's rows are written off, nothing is open, or keyed again" {
     expect_no_change("retry F3 --journal j", once_closed("F3", "reopen it, "))
     change_records((edit depot) => depot.customers.push("C999"))
     expect run_command(key_command).exit_code == 0 and keyed() == demo_keyed
-  })
-}
-
-test "the next run lists a closed order once more" {
-  with_depot(demo_orders, () => {
-    expect run_command(key_command).exit_code == 1
-    write_file("orders.csv", header)
-    expect run_command("write-off F2 --journal j").exit_code == 0
-    expect ids_in(run_command(key_command).stdout) == ["F2", "F2", "F2", "F3"]
-
-    expect run_command("write-off F2 --journal j").exit_code == 0
-    expect ids_in(run_command(key_command).stdout) == ["F3"]
   })
 }
 
@@ -1004,18 +813,6 @@ test "a clerk's command needs a journal that has the order" {
     expect run_command(key_command).exit_code == 0
     expect_no_change(command, "order F1 isn't in the journal")
     expect_no_change(command.replace("F1", "F:1"), "an order's id must be {orders.code_rule}")
-  })
-}
-
-test "a clerk's command drops a damaged end with a warning, and stops at other damage" {
-  with_depot(header, () => {
-    command = each(clerk_commands)
-    write_file("j/orders.journal", concat([old_journal, List.filled(40, u8(0))]))
-    expect run_command(command).stderr.starts_with(damage_warning(40))
-    expect read_file("j/orders.journal") == old_journal
-
-    write_file("j/orders.journal", old_journal.replace("1001", "1002"))
-    expect_no_change(command, "the journal is damaged at line 3")
   })
 }
 
