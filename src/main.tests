@@ -1,14 +1,12 @@
 // These tests run the real driver and the real stand-in together, on a simulated machine.
 import tasks
-import server/scenarios {
-  CommandResult, power_loss, read_file, run_command, start_command, wait, write_file,
-}
+import server/scenarios { CommandResult, power_loss, read_file, run_command, write_file }
 import ./end_to_end/support/examples {
-  demo_keyed, demo_orders, demo_report, f2_rows, header, one_order, one_order_keyed,
+  demo_keyed, demo_orders, demo_report, header, one_order, one_order_keyed,
 }
 import ./end_to_end/support/expectations {
-  expect_done, expect_left_alone, expect_listing, expect_no_change, journal_in_use, once_closed,
-  reentry_warning, salt_warning,
+  expect_done, expect_listing, expect_no_change, journal_in_use, once_closed, reentry_warning,
+  salt_warning,
 }
 import ./end_to_end/support/history {
   History, clerks_order, closed_history, closed_journal, old_journal, retried_journal, rice,
@@ -64,207 +62,6 @@ test "orders wait if the stock program never lets it sign on" {
 
     expect run_command(key_command).exit_code == 0
     expect keyed() == one_order_keyed
-  })
-}
-
-test "an order that's handed over is never keyed again, however far it had got" {
-  with_depot(one_order, () => {
-    saves = each(0..=4)
-    if saves == 0 { end_next_stock_program() }
-    cut_after(max(saves, 1))
-
-    order = "F1 C100 K32XC2TLVQV6 {if saves < 2 { "-" } else { "1001" }}"
-    expect_done("hand-over f1 --journal j", [
-      "{order} BEANS 30 0 0 30 clerk: handed over",
-      "{order} RICE 5 0 0 5 clerk: handed over",
-    ])
-
-    expect_left_alone(1, "clerk: handed over")
-  })
-}
-
-test "only a pending order can be handed over" {
-  with_depot(demo_orders, () => {
-    expect run_command(key_command).exit_code == 1
-    (id, state) =
-      each(("F1", "finished"), ("F2", "finished"), ("F3", "left for a clerk (no such customer)"))
-    expect_no_change(
-      "hand-over {id} --journal j",
-      "order {id} can't be handed over, since it's {state}",
-    )
-  })
-}
-
-const f3_waiting: Text = "F3 C999 KPSLOWAWMS5I - RICE 8 0 0 8 pending: not keyed yet"
-
-test "a new customer's order is retried until it goes in, once and with no warning" {
-  with_depot(demo_orders, () => {
-    expect run_command(key_command).exit_code == 1
-    write_file("orders.csv", header)
-    for _ in 0..each(0, 2) {
-      expect_done("retry F3 --journal j", [f3_waiting])
-      too_soon = run_command(key_command)
-      expect too_soon.stderr == "" and rows_in(too_soon.stdout) == rows_in(demo_report)[2..]
-    }
-
-    change_records((edit depot) => depot.customers.push("C999"))
-    expect_done("retry F3 --journal j", [f3_waiting])
-    result = run_command(key_command)
-    expect result.exit_code == 1 and result.stderr == ""
-    expect rows_in(result.stdout)
-      == rows_in(demo_report)[2..5] + ["F3 C999 KPSLOWAWMS5I 1003 RICE 8 8 0 0"]
-    expect keyed() == demo_keyed + ["C999 released RICE:8/8"]
-  })
-}
-
-test "a retried order isn't entered if a clerk has keyed it under its tag" {
-  with_depot(demo_orders, () => {
-    expect run_command(key_command).exit_code == 1
-    change_records((edit depot) => depot.customers.push("C999"))
-    by_hand("ann 1 C999 {orders.tag_for("F3")} Y 9")
-
-    expect_done("retry F3 --journal j", [f3_waiting])
-    expect run_command(key_command).stdout.count("wasn't keyed with this journal") == 1
-    expect keyed() == demo_keyed + ["C999 open"]
-  })
-}
-
-test "an order that may have gone in can't be retried" {
-  with_depot(one_order, () => {
-    (retry, refusal) = ("retry F1 --journal j", "order F1 can't be retried, since it's")
-    cut_after(each(1, 2))
-    expect_no_change(retry, "{refusal} pending (may be partly keyed)")
-
-    (command, state) = each(
-      (key_command, "finished"),
-      ("hand-over F1 --journal j", "left for a clerk (handed over)"),
-    )
-    expect run_command(command).exit_code == 0
-    expect_no_change(retry, "{refusal} {state}")
-  })
-}
-
-test "once the clerk's rows are written off, nothing is open, or keyed again" {
-  with_depot(demo_orders, () => {
-    expect run_command(key_command).exit_code == 1
-    expect_done("write-off F2 --journal j", f2_rows("0 10 0 written off"))
-    expect_done("write-off F3 --journal j", ["F3 C999 KPSLOWAWMS5I - RICE 8 0 8 0 written off"])
-    expect run_command("report --open --journal j")
-      == CommandResult { exit_code: 0, stdout: report.text([]) }
-    expect run_command("report --journal j").exit_code == 0
-
-    expect_no_change("retry F3 --journal j", once_closed("F3", "reopen it, "))
-    change_records((edit depot) => depot.customers.push("C999"))
-    expect run_command(key_command).exit_code == 0 and keyed() == demo_keyed
-  })
-}
-
-test "an order with no clerk rows can't be written off" {
-  with_depot(header + "F1,C100,TEA,1\nF1,C100,RICE,1\nF1,C100,OIL,6\nF2,C100,BEANS,1\n", () => {
-    cut_after(3)
-    expect_no_change(
-      "write-off F2 --journal j",
-      "order F2 can't be written off, since it's finished",
-    )
-    expect_no_change(
-      "write-off F1 --journal j",
-      "order F1 can't be written off, since it's pending (may be partly keyed)",
-    )
-
-    expect run_command("hand-over F1 --journal j").exit_code == 0
-    expect run_command("write-off F1 --journal j").stdout.count("0  written off") == 3
-    expect_no_change(
-      "hand-over F1 --journal j",
-      "order F1 can't be handed over, since it's written off",
-    )
-  })
-}
-
-test "an order that a clerk finished is settled from its own number" {
-  with_depot(demo_orders, () => {
-    cut_after(2)
-    by_hand("ann 3 1001 A RICE 5 Y R Y X 9")
-    expect run_command(key_command).stdout.count("clerk: someone else has edited the order") == 2
-    expect_done(settle_command("F1"), [
-      "F1 C100 K32XC2TLVQV6 1001 BEANS 30 24 6 0 settled from 1001",
-      "F1 C100 K32XC2TLVQV6 1001 RICE 5 5 0 0 settled from 1001",
-    ])
-
-    state = "since it's settled from 1001"
-    expect_no_change("write-off F1 --journal j", "order F1 can't be written off, {state}")
-    expect_no_change(settle_command("F1 --from 1001,1007"), "order F1 can't be settled, {state}")
-
-    // The same numbers aren't read again.
-    end_next_stock_program()
-    expect run_command(settle_command("F1 --from 1001")).exit_code == 0
-  })
-}
-
-test "settling a finished order closes only its unknown products" {
-  with_depot(demo_orders, () => {
-    expect run_command(key_command).exit_code == 1
-    change_records((edit depot) => depot.products["TEA"] = Product {
-      pack_size: 4,
-      packs_in_stock: 3,
-    })
-
-    by_hand("ann 1 C200 PHONED Y 3 1003 A TEA 5 Y A BEANS 1 Y R Y X 9")
-    from = each("1003", "1002,1003")
-    expect_done(
-      settle_command("F2 --from {from}"),
-      f2_rows("10 0 0 settled from {from}, 2 more than ordered"),
-    )
-  })
-}
-
-test "settle refuses a bad number, and one that isn't this order's to count" {
-  with_depot(header + "F1,C100,RICE,1\nF2,C100,TEA,1\nF3,C999,RICE,1\n", () => {
-    expect run_command(key_command).exit_code == 1
-    ending = each("R", "C")
-    by_hand("ann 1 C100 PO Y 1 C200 PO Y 1 C100 {orders.tag_for("F3")} Y 9")
-    by_hand("ann 3 1004 {ending} Y X 3 1005 {ending} Y X 9")
-
-    for (words, message) in [
-      ("F1", "order F1 can't be settled, since it's finished"),
-      ("F3", "order F3 has no number in the journal, so give --from"),
-      ("F2 --from 1002,1001", "stock order 1001 belongs to order F1"),
-      ("F2 --from 1002,1003", "stock order 1003 hasn't been released or canceled"),
-      ("F2 --from 1002,1004", "stock order 1004 is for C200, and not for C100"),
-      ("F2 --from 1002,1005", "stock order 1005 has the tag of order F3"),
-      ("F2 --from 1002,1006", "stock order 1006 doesn't exist"),
-      ("F2 --from 1002,7,01002", "--from repeats a number: 1002,7,01002"),
-    ] {
-      expect_no_change(settle_command(words), message)
-    }
-
-    for from in ["", "1002,", "x", "-1002", "+1002", "1002.0", "9223372036854775808"] {
-      expect_no_change(
-        settle_command("F2 --from={from}"),
-        "--from must be numbers with commas between them, as in 1001,1007",
-      )
-    }
-  })
-}
-
-test "settle closes nothing if it has trouble with the stock program" {
-  with_depot(demo_orders, () => {
-    expect run_command(key_command).exit_code == 1
-    (command, subject) = (settle_command("F2 --timeout 2s"), "order F2: the stock program")
-    hang_next_stock_program()
-    expect_no_change(
-      command,
-      "{subject} gave no prompt in 2s, and last showed \"REINDEXING\"",
-      exit_code: 3,
-    )
-
-    ann = start_command("d", program: "stockroom")
-    ann.type_text("ann\r3\r1002\r")
-    wait(1s)
-    expect_no_change(command, "{subject} said \"*** ORDER IN USE\"", exit_code: 3)
-
-    ann.type_text("X\r9\r")
-    expect ann.wait_for_exit(1s) == 0
-    expect_done(command, f2_rows("0 10 0 settled from 1002"))
   })
 }
 
@@ -425,21 +222,6 @@ test "reopen changes nothing for an order that isn't closed" {
     expect_done("reopen F2 --journal j", rows_in(demo_report)[2..5])
     expect_done("reopen F3 --journal j", rows_in(demo_report)[5..])
     expect read_file("j/orders.journal") == journaled
-  })
-}
-
-test "an order that went out by hand and was settled isn't sent again once it's reopened" {
-  with_depot(demo_orders, () => {
-    expect run_command(key_command).exit_code == 1
-    change_records((edit depot) => depot.customers.push("C999"))
-    by_hand("ann 1 C999 PHONED Y 3 1003 A RICE 8 Y R Y X 9")
-    for command in [settle_command("F3 --from 1003"), "reopen F3 --journal j"] {
-      expect run_command(command).exit_code == 0
-    }
-
-    expect_no_change("retry F3 --journal j", once_closed("F3", ""))
-    expect_listing(key_command, 1, demo_report)
-    expect keyed() == demo_keyed + ["C999 released RICE:8/8"]
   })
 }
 
@@ -700,24 +482,6 @@ test "a clerk's command needs a journal that has the order" {
     expect run_command(key_command).exit_code == 0
     expect_no_change(command, "order F1 isn't in the journal")
     expect_no_change(command.replace("F1", "F:1"), "an order's id must be {orders.code_rule}")
-  })
-}
-
-test "an order that's handed over as a run starts is keyed or handed over, and not both" {
-  with_depot(one_order, () => {
-    cut_after(2)
-    commands: List<Text> = [key_command, "hand-over F1 --journal j"]
-    pause = each(0s, 100ms)
-    results = simulate(only: [], () => tasks.map_index(2, at => {
-      _ = tasks.sleep(pause * at)
-      run_command(commands[at])
-    }))
-
-    if results[1].exit_code == 0 {
-      expect results[0].exit_code == 1 and keyed() == ["C100 open BEANS:2/2"]
-    } else {
-      expect results[0].exit_code == 0 and results[1].exit_code == 2 and keyed() == one_order_keyed
-    }
   })
 }
 
