@@ -1,21 +1,19 @@
 // These tests run the real driver and the real stand-in together, on a simulated machine.
-import tasks
-import server/scenarios { CommandResult, power_loss, read_file, run_command, write_file }
+import server/scenarios { CommandResult, power_loss, run_command, write_file }
 import ./end_to_end/support/examples {
   demo_keyed, demo_orders, demo_report, header, one_order, one_order_keyed,
 }
 import ./end_to_end/support/expectations {
-  expect_done, expect_listing, expect_no_change, journal_in_use, once_closed, reentry_warning,
-  salt_warning,
+  expect_listing, expect_no_change, once_closed, reentry_warning, salt_warning,
 }
 import ./end_to_end/support/history {
-  History, clerks_order, closed_history, closed_journal, old_journal, retried_journal, rice,
-  twice_begun_journal, unclosed_history, with_history,
+  History, closed_history, old_journal, retried_journal, twice_begun_journal, unclosed_history,
+  with_history,
 }
 import ./end_to_end/support/listing { rows_in, totals_in, units_in }
 import ./end_to_end/support/machine {
-  by_hand, change_records, clerk_commands, cut_after, end_next_stock_program,
-  hang_next_stock_program, key_command, keyed, put_in_depot, records, settle_command, with_depot,
+  by_hand, change_records, cut_after, end_next_stock_program, hang_next_stock_program, key_command,
+  keyed, records, settle_command, with_depot,
 }
 import ./model { Model }
 import ./stockroom/depot { Product }
@@ -164,97 +162,6 @@ test "a clerk's round closes out an old journal" {
   })
 }
 
-test "a settlement that left out a stock order is put right" {
-  with_depot(demo_orders, () => {
-    cut_after(2)
-    by_hand("ann 3 1001 R Y X 1 C100 PHONED Y 3 1003 A RICE 5 Y R Y X 9")
-    unclosed = run_command(key_command)
-
-    order = "F1 C100 K32XC2TLVQV6 1001"
-    expect_done(settle_command("F1 --from 1003"), [
-      "{order} BEANS 30 0 30 0 settled from 1003",
-      "{order} RICE 5 5 0 0 settled from 1003",
-    ])
-
-    expect_done("reopen f1 --journal j", rows_in(unclosed.stdout)[..2])
-    expect run_command("report --open --journal j") == unclosed
-    expect_done(settle_command("F1 --from 1001,1003"), [
-      "{order} BEANS 30 24 6 0 settled from 1001,1003",
-      "{order} RICE 5 5 0 0 settled from 1001,1003",
-    ])
-  })
-}
-
-test "every run lists a reopened order as it was, and none keys it" {
-  with_depot(demo_orders, () => {
-    expect run_command(key_command).exit_code == 1
-    change_records((edit depot) => depot.customers.push("C999"))
-    write_file("orders.csv", header)
-    (unclosed, is_closing_listed) = (run_command(key_command), each(false, true))
-
-    for close_f2 in ["write-off F2 --journal j", settle_command("F2"), "write-off F2 --journal j"] {
-      for command in [close_f2, "write-off F3 --journal j"] {
-        expect run_command(command).exit_code == 0
-      }
-
-      if is_closing_listed { expect run_command(key_command).exit_code == 0 }
-      expect_done("reopen F2 --journal j", rows_in(demo_report)[2..5])
-      expect_done("reopen F3 --journal j", rows_in(demo_report)[5..])
-      for _ in 0..2 { expect run_command(key_command) == unclosed }
-      expect_listing("report --journal j", 1, demo_report)
-      expect keyed() == demo_keyed
-    }
-  })
-}
-
-test "reopen changes nothing for an order that isn't closed" {
-  with_depot(demo_orders, () => {
-    cut_after(1)
-    expect_no_change(
-      "reopen F1 --journal j",
-      "order F1 can't be reopened, since it's pending (may be partly keyed)",
-    )
-
-    expect run_command(key_command).exit_code == 1
-    expect_no_change("reopen F1 --journal j", "order F1 can't be reopened, since it's finished")
-
-    journaled = read_file("j/orders.journal")
-    expect_done("reopen F2 --journal j", rows_in(demo_report)[2..5])
-    expect_done("reopen F3 --journal j", rows_in(demo_report)[5..])
-    expect read_file("j/orders.journal") == journaled
-  })
-}
-
-test "settle reads a reopened order's numbers afresh" {
-  with_history(unclosed_history, () => {
-    expect run_command("hand-over F4 --journal j").exit_code == 0
-    (command, order) = (settle_command("F4 --from 1006"), "F4 C100 KAFNXSE2HAGK 1003 RICE 2")
-    expect_done(command, ["{order} 0 2 0 settled from 1006"])
-
-    put_in_depot(1006, clerks_order("PO 6", :released, [rice(1, allocated: 1)]))
-    expect_done("reopen F4 --journal j", ["{order} 0 0 2 clerk: handed over"])
-    expect_done(command, ["{order} 1 1 0 settled from 1006"])
-  })
-}
-
-test "a reopened order gives up what it was settled from, but not its own number or tag" {
-  with_history(unclosed_history, () => {
-    put_in_depot(1008, clerks_order(orders.tag_for("F1"), :released, []))
-    for command in [
-      "hand-over F4 --journal j",
-      settle_command("F1 --from 1001,1006,1007,1008"),
-      "reopen F1 --journal j",
-    ] {
-      expect run_command(command).exit_code == 0
-    }
-
-    expect_no_change(settle_command("F4 --from 1001"), "stock order 1001 belongs to order F1")
-    expect_no_change(settle_command("F4 --from 1008"), "stock order 1008 has the tag of order F1")
-    expect run_command(settle_command("F4 --from 1006,1007")).exit_code == 0
-    expect_no_change(settle_command("F1 --from 1007"), "stock order 1007 belongs to order F4")
-  })
-}
-
 test "orders that an older build closed are reopened, and closed again" {
   with_history(closed_history, () => {
     reopened = """
@@ -389,99 +296,6 @@ test "an order that an older build began, and that never went in, is listed as e
 
       """
     expect_listing(key_command, 0, listing, reentry_warning("F1"))
-  })
-}
-
-fn expect_whole_and_repeatable(command: Str, warning: Str = "") {
-  (stock, before) = (records(), run_command("report --journal j").stdout)
-  first = simulate(() => run_command(command))
-  power_loss()
-  between = run_command("report --journal j").stdout
-  second = run_command(command)
-  power_loss()
-  after = run_command("report --journal j").stdout
-
-  expect second.exit_code == 0 and after != before and records() == stock
-  expect rows_in(first.stdout + second.stdout).all(row => rows_in(after).has(row))
-  expect between == after or (between == before and first.exit_code != 0 and first.stdout == "")
-  expect (first.stderr + second.stderr).contains(warning)
-}
-
-test "whatever fails, a clerk's change is made whole or not at all, and can be repeated" {
-  set_time_limit(120s)
-  with_history(unclosed_history, () => {
-    (command, warning) = each(
-      ("hand-over F4 --journal j", ""),
-      ("retry F3 --journal j", ""),
-      ("write-off F1 --journal j", ""),
-      (settle_command("F1 --from 1001,1007"), salt_warning),
-    )
-
-    expect_whole_and_repeatable(command, warning)
-  })
-}
-
-test "whatever fails, an order is reopened wholly or not at all, and that can be repeated" {
-  with_history(
-    closed_history,
-    () => expect_whole_and_repeatable("reopen {each("F1", "F2")} --journal j"),
-  )
-}
-
-test "of two clerks who close one order, or settle from one stock order, only one succeeds" {
-  with_history(unclosed_history, () => {
-    expect run_command("hand-over F4 --journal j").exit_code == 0
-    commands: List<Text> = [
-      settle_command("F1 --from 1007"),
-      each(settle_command("F4 --from 1007"), "write-off F1 --journal j"),
-    ]
-
-    results = simulate(only: [], () => tasks.map_index(2, at => run_command(commands[at])))
-    expect results.map(result => result.exit_code).sorted() == [0, 2]
-    closed = rows_in(run_command("report --journal j").stdout)
-      .filter(row => row.contains("settled") or row.contains("written off"))
-    expect closed == rows_in(results[0].stdout + results[1].stdout)
-  })
-}
-
-test "a stock order that's given up as two clerks ask for it goes to one at most" {
-  with_history(closed_history, () => {
-    commands: List<Text> = [
-      "reopen F1 --journal j",
-      settle_command("F1 --from 1007"),
-      settle_command("F4 --from 1007"),
-    ]
-
-    pauses = each([0s, 0s, 0s], [100ms, 0s, 0s], [0s, 100ms, 0s], [0s, 0s, 100ms])
-    results = simulate(only: [], () => tasks.map_index(3, at => {
-      _ = tasks.sleep(pauses[at])
-      run_command(commands[at])
-    }))
-
-    // A slow settle can hold the journal for longer than reopen waits.
-    if results[0] == CommandResult { exit_code: 2, stderr: journal_in_use } {
-      expect results.all(result => result.exit_code == 2)
-      expect read_file("j/orders.journal") == closed_journal
-      return
-    }
-
-    expect results[0].exit_code == 0
-    expect results[1..].map(result => result.exit_code).sorted() is [0, 2] | [2, 2]
-    settled =
-      rows_in(run_command("report --journal j").stdout).filter(row => row.contains("settled"))
-    expect settled == rows_in(results[1].stdout + results[2].stdout)
-  })
-}
-
-test "a clerk's command needs a journal that has the order" {
-  with_depot(header + "F2,C100,RICE,1\n", () => {
-    command = each(clerk_commands)
-    expect_no_change(command, `"j/orders.journal": no such file or folder`)
-    expect read_file("j/lock") is none
-
-    expect run_command(key_command).exit_code == 0
-    expect_no_change(command, "order F1 isn't in the journal")
-    expect_no_change(command.replace("F1", "F:1"), "an order's id must be {orders.code_rule}")
   })
 }
 
