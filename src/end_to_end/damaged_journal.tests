@@ -26,6 +26,22 @@ test "a journal that's missing or damaged isn't reported as empty" {
   })
 }
 
+test "a record that no longer matches its checksum is reported by its line" {
+  with_depot(header, () => {
+    write_file(
+      "j/orders.journal",
+      """
+        e8f83738 \{"orders":[\{"id":"F1","customer":"C100","items":[\{"product":"OIL","units":6}]}]}
+        d7df6736 \{"step":["F1","begun"]}
+        8654d3d1 \{"step":["F1",\{"open":1001}]}
+
+        """,
+    )
+
+    expect_no_change("report --journal j", "the journal is damaged at line 2")
+  })
+}
+
 test "losing the journal doesn't get an order keyed twice" {
   with_depot(one_order, () => {
     expect run_command(key_command).exit_code == 0
