@@ -8,6 +8,7 @@ import io
 import system
 import ./clerk { Request }
 import ./dialogue
+import ./exit { Exit }
 import ./journal { Entries }
 import ./keying
 import ./orders { Code, Order }
@@ -127,14 +128,11 @@ Refused is Shown {
   fn text(self) -> Text { @why }
 }
 
-// The other exit codes are in `report.Standing`.
-const failed: u8 = 2
-
-fn print_report(entries: [Entry]) -> u8 {
+fn print_report(entries: [Entry]) -> Exit {
   claim if succeeds { io.write_stdout(report.text(entries)) returned _ }
 
   io.write_stdout(report.text(entries))
-  report.standing(entries).exit_code
+  report.standing(entries)
 }
 
 fn read_orders(file: cli.File) -> List<Order> {
@@ -167,8 +165,8 @@ fn tags_to_list(entries: Entries, batch: [Order]) -> Set<Text> {
 
 // Keys and lists the batch, and any other order whose outcome no run has listed yet. It also lists
 // all that's left for a clerk. If the journal's end is dropped, it keys nothing, so that a clerk
-// can first repeat what was lost. Returns the exit code.
-fn key(folder: Path, batch: [Order], program: Program, program_id: Str, operator: Code) -> u8 {
+// can first repeat what was lost.
+fn key(folder: Path, batch: [Order], program: Program, program_id: Str, operator: Code) -> Exit {
   claim before journal.open(opened) {
     opened == folder and turn.wait_for(folder, program_id) returned _
   }
@@ -186,7 +184,7 @@ fn key(folder: Path, batch: [Order], program: Program, program_id: Str, operator
       and every order in batch { to_key.has(order.tag()) }
   }
 
-  claim if succeeds { last print_report returned code and code == result }
+  claim if succeeds { last print_report returned standing and standing == result }
   claim before print_report(printed) {
     last tags_to_list(seen, _) returned tags
       and if any journal.open(_) returned opened { opened.0.has_dropped_end } {
@@ -214,9 +212,9 @@ fn key(folder: Path, batch: [Order], program: Program, program_id: Str, operator
   }
 
   listing = entries.filter_map((tag, entry) => if listed.has(tag) { entry } else { none })
-  exit_code = print_report(listing)
+  standing = print_report(listing)
   writer.record_listing(listing)
-  exit_code
+  standing
 }
 
 fn find_entry(entries: Entries, id: Code) -> edit Entry fails Refused {
@@ -224,12 +222,12 @@ fn find_entry(entries: Entries, id: Code) -> edit Entry fails Refused {
 }
 
 // Lists the order that a clerk's command was for. That's a success, whatever is unresolved.
-fn print_order(entry: Entry) -> u8 {
+fn print_order(entry: Entry) -> Exit {
   _ = print_report([entry])
-  0
+  :done
 }
 
-fn change_order(folder: Path, id: Code, request: Request) -> u8 {
+fn change_order(folder: Path, id: Code, request: Request) -> Exit {
   claim never uses programs
   claim before journal.open(opened) {
     opened == folder and turn.wait_for_journal(folder) returned _
@@ -252,7 +250,7 @@ fn settle(
   program: Program,
   program_id: Str,
   operator: Code,
-) -> u8 {
+) -> Exit {
   claim before journal.open(opened) {
     opened == folder and turn.wait_for(folder, program_id) returned _
   }
@@ -280,7 +278,7 @@ fn settle(
     operator,
   ) catch Trouble(trouble) {
     keying.warn("order {id}", trouble)
-    return report.Standing.unfinished.exit_code
+    return :unfinished
   }
 
   print_order(entry)
@@ -308,7 +306,7 @@ fn Action.stock_args(self) -> [Text] {
   }
 }
 
-fn run(options: Options) -> u8 {
+fn run(options: Options) -> Exit {
   words.check(Env.args().map(word => "{word}"), options.command.stock_args())
   folder = options.journal.path()
   match options.command {
@@ -344,5 +342,7 @@ fn run(options: Options) -> u8 {
 
 fn main() -> u8 {
   options = cli.read<Options>("keyonce") catch e { return cli.report(e) }
-  run(options) catch e { io.report(failed, "keyonce: {system.unquoted_line("{e}")}") }
+  (run(options).code) catch e {
+    io.report(Exit.failed.code, "keyonce: {system.unquoted_line("{e}")}")
+  }
 }

@@ -1,5 +1,6 @@
 // The listing of what was supplied, shorted or left for a clerk.
 import unicode
+import ./exit { Exit }
 import ./progress { Entry, Tally }
 
 // One product of one order, or of all the orders together.
@@ -226,13 +227,9 @@ pub fn open_orders(entries: [Entry]) -> List<Entry> {
   entries.filter(entry => not entry.has_ended() or entry.needs_clerk())
 }
 
-pub table Standing | exit_code: u8 {
-  done             | 0
-  needs_clerk      | 1
-  unfinished       | 3
-}
+pub fn standing(entries: [Entry]) -> Exit {
+  claim result is not :failed
 
-pub fn standing(entries: [Entry]) -> Standing {
   // A run that reports success has no unresolved units.
   claim if result is :done {
     every entry in entries {
