@@ -11,7 +11,7 @@ import ./dialogue
 import ./exit { Exit }
 import ./journal { Entries }
 import ./keying
-import ./orders { Code, Order }
+import ./orders { Code, Order, read_code }
 import ./progress { Entry, Numbers }
 import ./report
 import ./screen { Program, Trouble }
@@ -291,10 +291,6 @@ fn read_numbers(text: Str) -> Numbers {
   })
 
   Numbers.of(numbers.sorted()) else fail Refused { why: "--from repeats a number: {text}" }
-}
-
-fn read_code(text: Str, name: Str) -> Code {
-  Code.of(text.upper_ascii()) else fail Refused { why: "{name} must be {orders.code_rule}" }
 }
 
 fn read_id(text: Str) -> Code { read_code(text, "an order's id") }

@@ -22,6 +22,12 @@ pub data Order { id: Code, customer: Code, items: List<Item> } where has_no_repe
 
 pub Order is Json
 
+pub data BadCode { name: Text }
+
+BadCode is Shown {
+  fn text(self) -> Text { "{@name} must be {code_rule}" }
+}
+
 pub data BadRow { line: Int, problem: Text }
 
 BadRow is Shown {
@@ -57,8 +63,13 @@ pub fn Order.is_same_as(self, other: Order) -> Bool {
     and @items.all(item => other.items.has(item))
 }
 
-fn read_code(cell: Str, column: Str, line: Int) -> Code {
-  Code.of(cell.upper_ascii()) else fail BadRow { line, problem: "the {column} must be {code_rule}" }
+// Puts the text in capitals. `name` says what it was given as, for the message.
+pub fn read_code(text: Str, name: Str) -> Code {
+  Code.of(text.upper_ascii()) else fail BadCode { name }
+}
+
+fn read_cell(cell: Str, name: Str, line: Int) -> Code {
+  read_code(cell, name) catch e { fail BadRow { line, problem: "{e}" } }
 }
 
 fn read_units(units: Int, line: Int) -> Units {
@@ -140,9 +151,9 @@ pub fn parse(text: Str) -> List<Order> {
     line = reader.line
     check_for_hidden_row(reader.row, line)
     row = reader.decode<Row>(csv.RecordOptions { trim_cells: true })
-    id = read_code(row.order, "order", line)
-    customer = read_code(row.customer, "customer", line)
-    product = read_code(row.product, "product", line)
+    id = read_cell(row.order, "the order", line)
+    customer = read_cell(row.customer, "the customer", line)
+    product = read_cell(row.product, "the product", line)
 
     edit draft = drafts.get_or_insert(id, Draft { customer })
     if draft.customer != customer {

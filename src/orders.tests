@@ -19,6 +19,15 @@ test "a code can't smuggle in keystrokes, or overflow its field" {
   expect parse(header + "F1,C1,{product},1\n") fails BadRow { line: 2, .. }
 }
 
+test "a bad code's message says which column it's in" {
+  (row, column) =
+    each(("F:1,C1,OIL", "order"), ("F1,C:1,OIL", "customer"), ("F1,C1,O:L", "product"))
+  expect parse(header + "{row},1\n") fails BadRow {
+    line: 2,
+    problem: "the {column} must be 1 to 20 letters, digits or any of - _ . /",
+  }
+}
+
 test "units have to fit the stock program's field" {
   expect parse(header + "F1,C1,OIL,{each(0, -1, 1_000_000)}\n") fails BadRow { line: 2, .. }
   expect parse(header + "F1,C1,OIL,1.5\n") fails csv.RecordError { line: 2, .. }
