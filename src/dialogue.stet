@@ -4,8 +4,9 @@
 //
 // Each pub function claims all that it may type, and at which prompts. It begins at a menu, with a
 // key that confirms nothing. src/main.stet claims that no other code types.
+import ./access { Access }
 import ./orders { Code, Units }
-import ./screen { Page, Program, Screen, Trouble }
+import ./screen { Page, Screen, Trouble }
 import ./stock { Line, Sheet, Status }
 import ./turn { Turn }
 
@@ -61,17 +62,17 @@ fn Session.confirm(edit self, answer: Str, summary: Str, next_prompt: Str) -> Pa
   @step("Y", next_prompt)
 }
 
-pub fn Session.sign_on(program: Program, turn: Turn, operator: Code) -> Session {
+pub fn Session.sign_on(access: Access, turn: Turn) -> Session {
   claim before Screen.enter(_, answer) {
     is_first()
-      and answer == operator
+      and answer == access.operator
       and last Screen.first_page returned page
       and page.prompt == "OPERATOR"
   }
 
-  var session = Session { screen: Screen.start(program, turn) }
+  var session = Session { screen: Screen.start(access.program, turn) }
   _ = expect_prompt(session.screen.first_page(), "OPERATOR")
-  _ = session.step(operator, "OPTION")
+  _ = session.step(access.operator, "OPTION")
   session
 }
 

@@ -1,13 +1,13 @@
 import exec { FakeExec, FakeStreams, Scripts }
 import system { FakeDisk }
-import ./scripted { after_sign_on, answers_in, our_turn, program }
+import ./scripted { after_sign_on, answers_in, our_access, our_turn }
 
 with Exec, Scripts = FakeExec.new(), Net = FakeStreams.new()
 with Fs, Disk, FileInfo, FileControl = FakeDisk.new()
 
 fn signed_on(pages: [Text]) -> Session {
   Exec.register("stock", after_sign_on(pages))
-  Session.sign_on(program(), our_turn(), "ROBOT")
+  Session.sign_on(our_access(), our_turn())
 }
 
 fn typed() -> Text { answers_in(Exec.stdin_of(0)) }

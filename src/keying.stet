@@ -1,12 +1,12 @@
 // Keys orders. A new order and one that a power cut interrupted take the same path: search for the
 // tag, enter the order if it's absent, compare it with the journal, and add what's missing.
-import system
+import ./access { Access }
 import ./dialogue { Session }
 import ./journal { Entries, Journal }
 import ./orders { Code, Item, Order }
 import ./progress { Answer, Entry }
 import ./recovery { compare, final_status, plan }
-import ./screen { Program, Trouble }
+import ./screen { Trouble }
 import ./turn { Turn }
 
 // The first try may have gone in, and had its tag overwritten by a clerk. No search can see that.
@@ -197,25 +197,15 @@ fn key_order(edit session: Session, edit journal: Journal, edit entry: Entry, op
   session.close()
 }
 
-pub fn warn(subject: Str, trouble: Trouble) {
-  Log.line("keyonce: {system.unquoted_line(subject)}: {system.unquoted_line(trouble.why)}")
-}
-
 // Tries once to end each order that's pending, oldest first. After trouble with one, it starts
 // the stock program again for the next, and only stops if it can't sign on.
-pub fn key_all(
-  edit journal: Journal,
-  edit entries: Entries,
-  program: Program,
-  turn: Turn,
-  operator: Code,
-) {
+pub fn key_all(edit journal: Journal, edit entries: Entries, access: Access, turn: Turn) {
   // An order that's finished, or left for a clerk, is never touched again.
   claim before key_order(_, _, entry, _) { not entry.has_ended() }
 
   // The name that marks an order as the driver's own is the one that it signs on with.
-  claim before Session.sign_on(_, _, name) { name == operator }
-  claim before complete(_, _, _, _, name) { name == operator }
+  claim before Session.sign_on(given, _) { given.operator == access.operator }
+  claim before complete(_, _, _, _, name) { name == access.operator }
 
   // No order is dropped or rewritten.
   claim every tag, entry in old entries {
@@ -223,19 +213,18 @@ pub fn key_all(
   }
 
   // An order only stays pending if there was trouble, which is logged.
-  claim if succeeds and warn never called {
+  claim if succeeds and Trouble.warn never called {
     every _, entry in entries { entry.has_ended() }
   }
 
   var signed_on: Session? = none
   for _, edit entry in entries {
     if entry.has_ended() { continue }
-    var session = signed_on.take() else (Session.sign_on(program, turn, operator) catch trouble {
-      return warn("can't sign on", trouble)
-    })
+    var session = signed_on.take()
+      else (Session.sign_on(access, turn) catch trouble { return trouble.warn("can't sign on") })
 
-    key_order(edit session, edit journal, edit entry, operator) catch Trouble(trouble) {
-      warn("order {entry.order.id}", trouble)
+    key_order(edit session, edit journal, edit entry, access.operator) catch Trouble(trouble) {
+      trouble.warn("order {entry.order.id}")
       session.sign_off()
       continue
     }

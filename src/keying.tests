@@ -5,7 +5,7 @@ import io
 import system { FakeDisk, FakeLog }
 import ./progress { Step, Tally }
 import ./samples { entry_after, order, steps }
-import ./scripted { after_sign_on, answers_in, our_turn, program }
+import ./scripted { after_sign_on, answers_in, our_access, our_turn }
 
 with Exec, Scripts = FakeExec.new(), Net = FakeStreams.new(), Log = FakeLog.new()
 with Fs, Disk, FileInfo, FileControl = FakeDisk.new()
@@ -20,7 +20,7 @@ fn resume(taken: [Step], pages: [Text]) -> Entry {
   }
 
   Exec.register("stock", after_sign_on(pages))
-  key_all(edit writer, edit entries, program(), our_turn(), "ROBOT")
+  key_all(edit writer, edit entries, our_access(), our_turn())
   journal.read("j").values()[0]
 }
 

@@ -6,6 +6,7 @@ import cli
 import exec
 import io
 import system
+import ./access { Access }
 import ./clerk { Request }
 import ./dialogue
 import ./exit { Exit }
@@ -45,7 +46,7 @@ claim never uses io.Appender.cut_to except [journal.open]
 
 // What's cut off may be a clerk's command that kept an order from being keyed, so no run that has
 // cut anything off goes on to key.
-claim before keying.key_all(_, _, _, _, _) {
+claim before keying.key_all(_, _, _, _) {
   last io.File.read_all returned contents
     and last io.Appender.cut_to(_, kept) returned _
     and kept == contents.size
@@ -87,16 +88,16 @@ data Options {
 
 type Action =
   // key a CSV file's orders, and any that are unfinished
-  | key(orders: cli.File, Keying)
+  | key(orders: cli.File, StockOptions)
   | report(Reporting)    // list every order in the journal
   | hand_over(id: Text)  // leave a pending order for a clerk
   | retry(id: Text)      // have the next run key an order whose customer was unknown
   | write_off(id: Text)  // close an order's clerk rows as shorted
   // close an order's clerk rows by reading what was really sent
-  | settle(id: Text, Keying, Sources)
+  | settle(id: Text, StockOptions, Sources)
   | reopen(id: Text)  // undo an order's settle or write-off
 
-data Keying {
+data StockOptions {
   run: cli.Setting,        // the stock program
   operator: Text,          // the name to sign on with, which nobody else should use
   timeout: Timeout = 30s,  // how long the stock program may take to answer
@@ -116,7 +117,7 @@ type Timeout = Duration where it > 0s, "must be more than 0s"
 
 Options is cli.Cli { journal as "--journal FOLDER", command as "COMMAND" }
 
-Keying is cli.Cli {
+StockOptions is cli.Cli {
   run as "--run PROGRAM", operator as "--operator NAME", args as "ARGS AFTER -- "
 }
 
@@ -166,9 +167,9 @@ fn tags_to_list(entries: Entries, batch: [Order]) -> Set<Text> {
 // Keys and lists the batch, and any other order whose outcome no run has listed yet. It also lists
 // all that's left for a clerk. If the journal's end is dropped, it keys nothing, so that a clerk
 // can first repeat what was lost.
-fn key(folder: Path, batch: [Order], program: Program, program_id: Str, operator: Code) -> Exit {
+fn key(folder: Path, batch: [Order], access: Access) -> Exit {
   claim before journal.open(opened) {
-    opened == folder and turn.wait_for(folder, program_id) returned _
+    opened == folder and turn.wait_for(folder, access.program_id) returned _
   }
 
   // The batch is journaled, and what to list is chosen, before anything is keyed.
@@ -178,7 +179,7 @@ fn key(folder: Path, batch: [Order], program: Program, program_id: Str, operator
       and keying.key_all never called
   }
 
-  claim before keying.key_all(_, to_key, _, _, _) {
+  claim before keying.key_all(_, to_key, _, _) {
     last tags_to_list(seen, _) returned _
       and identical(seen, to_key)
       and every order in batch { to_key.has(order.tag()) }
@@ -190,7 +191,7 @@ fn key(folder: Path, batch: [Order], program: Program, program_id: Str, operator
       and if any journal.open(_) returned opened { opened.0.has_dropped_end } {
         printed == seen.filter_map((tag, entry) => if tags.has(tag) { entry } else { none })
       } else {
-        any keying.key_all(_, keyed, _, _, _) returned _ {
+        any keying.key_all(_, keyed, _, _) returned _ {
           printed == keyed.filter_map((tag, entry) => if tags.has(tag) { entry } else { none })
         }
       }
@@ -202,14 +203,12 @@ fn key(folder: Path, batch: [Order], program: Program, program_id: Str, operator
   // If the power fails or the output is lost, the next run lists the orders.
   claim before journal.Journal.record_listing(_, printed) { print_report(printed) returned _ }
 
-  our_turn = turn.wait_for(folder, program_id)
+  our_turn = turn.wait_for(folder, access.program_id)
   var (writer, entries) = journal.open(folder)
   writer.accept(edit entries, batch)
 
   listed = tags_to_list(entries, batch)
-  if not writer.has_dropped_end {
-    keying.key_all(edit writer, edit entries, program, our_turn, operator)
-  }
+  if not writer.has_dropped_end { keying.key_all(edit writer, edit entries, access, our_turn) }
 
   listing = entries.filter_map((tag, entry) => if listed.has(tag) { entry } else { none })
   standing = print_report(listing)
@@ -243,16 +242,9 @@ fn change_order(folder: Path, id: Code, request: Request) -> Exit {
   print_order(entry)
 }
 
-fn settle(
-  folder: Path,
-  id: Code,
-  from: Numbers?,
-  program: Program,
-  program_id: Str,
-  operator: Code,
-) -> Exit {
+fn settle(folder: Path, id: Code, from: Numbers?, access: Access) -> Exit {
   claim before journal.open(opened) {
-    opened == folder and turn.wait_for(folder, program_id) returned _
+    opened == folder and turn.wait_for(folder, access.program_id) returned _
   }
 
   // Every order in the journal is there to be checked against.
@@ -265,19 +257,11 @@ fn settle(
   claim before print_order(_) { settling.settle(from: from) returned _ }
 
   journal.check_exists(folder)
-  our_turn = turn.wait_for(folder, program_id)
+  our_turn = turn.wait_for(folder, access.program_id)
   var (writer, entries) = journal.open(folder)
   var entry = copy find_entry(entries, id)
-  settling.settle(
-    edit writer,
-    edit entry,
-    entries,
-    from,
-    program,
-    our_turn,
-    operator,
-  ) catch Trouble(trouble) {
-    keying.warn("order {id}", trouble)
+  settling.settle(edit writer, edit entry, entries, from, access, our_turn) catch Trouble(trouble) {
+    trouble.warn("order {id}")
     return :unfinished
   }
 
@@ -295,11 +279,21 @@ fn read_numbers(text: Str) -> Numbers {
 
 fn read_id(text: Str) -> Code { read_code(text, "an order's id") }
 
+fn StockOptions.read_operator(self) -> Code { read_code(@operator, "--operator") }
+
 fn Action.stock_args(self) -> [Text] {
   match self {
-    :key(_, how) | :settle(_, how, _) => how.args
+    :key(_, stock) | :settle(_, stock, _) => stock.args
     :report(_) | :hand_over(_) | :retry(_) | :write_off(_) | :reopen(_) => []
   }
+}
+
+// This comes once the rest has been read, so that any mistake there is reported first, and the lock
+// goes by the file that --run leads to as the run starts.
+fn access_to(stock: StockOptions, operator: Code) -> Access {
+  command = exec.any_program(stock.run.setting(), stock.args)
+  program_id = turn.identify(stock.run.setting())
+  Access { program: Program { command, timeout: stock.timeout }, program_id, operator }
 }
 
 fn run(options: Options) -> Exit {
@@ -310,28 +304,18 @@ fn run(options: Options) -> Exit {
       entries = journal.read(folder).values()
       print_report(if which.open { report.open_orders(entries) } else { entries })
     }
-    :key(file, how) => {
-      operator = read_code(how.operator, "--operator")
-      program = Program {
-        command: exec.any_program(how.run.setting(), how.args),
-        timeout: how.timeout,
-      }
-
-      key(folder, read_orders(file), program, turn.identify(how.run.setting()), operator)
+    :key(file, stock) => {
+      operator = stock.read_operator()
+      key(folder, read_orders(file), access_to(stock, operator))
     }
     :hand_over(id) => change_order(folder, read_id(id), :hand_over)
     :retry(id) => change_order(folder, read_id(id), :retry)
     :write_off(id) => change_order(folder, read_id(id), :write_off)
     :reopen(id) => change_order(folder, read_id(id), :reopen)
-    :settle(id, how, sources) => {
-      operator = read_code(how.operator, "--operator")
+    :settle(id, stock, sources) => {
+      operator = stock.read_operator()
       from = if sources.from is some(text) { read_numbers(text) } else { none }
-      program = Program {
-        command: exec.any_program(how.run.setting(), how.args),
-        timeout: how.timeout,
-      }
-
-      settle(folder, read_id(id), from, program, turn.identify(how.run.setting()), operator)
+      settle(folder, read_id(id), from, access_to(stock, operator))
     }
   }
 }

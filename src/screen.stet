@@ -17,6 +17,11 @@ Trouble is Shown {
   fn text(self) -> Text { @why }
 }
 
+// `subject` says what the trouble got in the way of.
+pub fn Trouble.warn(self, subject: Str) {
+  Log.line("keyonce: {system.unquoted_line(subject)}: {system.unquoted_line(@why)}")
+}
+
 // The lines that were shown since the last answer, and the word that now asks for the next.
 pub data Page { lines: List<Text>, prompt: Text }
 

@@ -1,15 +1,20 @@
 // Plays a stock program from a script, to show the driver screens that the stand-in never would.
 import exec { Script, ScriptStep }
 import io
+import ./access { Access }
 import ./screen { Program }
 import ./turn { Turn }
 
 // Register its script under the name "stock".
 pub fn program() -> Program { Program { command: exec.any_program("stock"), timeout: 30s } }
 
+pub fn our_access() -> Access {
+  Access { program: program(), program_id: "stock", operator: "ROBOT" }
+}
+
 pub fn our_turn() -> Turn {
   io.make_folders("/tmp")
-  turn.wait_for("j", "stock")
+  turn.wait_for("j", our_access().program_id)
 }
 
 // Shows the text as a terminal would, with CR LF after each line.

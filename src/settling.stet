@@ -1,11 +1,11 @@
 // Closes an order's clerk rows by reading what the stock program really sent.
 import system
+import ./access { Access }
 import ./clerk { wrong_state }
 import ./dialogue { Session }
 import ./journal { Entries, Journal }
 import ./orders { Code, Order }
 import ./progress { Entry, Numbers, Sent }
-import ./screen { Program }
 import ./stock { Line, Sheet }
 import ./turn { Turn }
 
@@ -144,9 +144,8 @@ pub fn settle(
   edit entry: Entry,
   entries: Entries,
   take from: Numbers?,
-  program: Program,
+  access: Access,
   turn: Turn,
-  operator: Code,
 ) {
   // A change is one record, so it can't be half made, and neither a refusal nor trouble makes one.
   claim Journal.record.calls.size <= 1
@@ -176,7 +175,7 @@ pub fn settle(
   numbers = wanted else fail NoNumber { id: entry.order.id }
   check_numbers(entries, entry.order, numbers)
 
-  var session = Session.sign_on(program, turn, operator)
+  var session = Session.sign_on(access, turn)
   sheets = read_sheets(edit session, entries, entry.order, numbers) catch e {
     session.sign_off()
     fail e
