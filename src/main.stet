@@ -8,17 +8,17 @@ import io
 import system
 import ./access { Access }
 import ./clerk { Request }
+import ./command_line { Options, StockOptions, read_id }
 import ./dialogue
 import ./exit { Exit }
 import ./journal { Entries }
 import ./keying
-import ./orders { Code, Order, read_code }
+import ./orders { Code, Order }
 import ./progress { Entry, Numbers }
 import ./report
 import ./screen { Program, Trouble }
 import ./settling
 import ./turn
-import ./words
 
 // The stock program is only changed by way of the functions whose claims say when it may be.
 claim never uses dialogue.Session.create except [keying.find_or_enter]
@@ -79,49 +79,6 @@ claim never uses screen.Screen.send except [
 
 claim never uses Net except [screen.Screen.send, Net.read]
 claim never uses Exec.spawn except [screen.Screen.start]
-
-// Keys field orders into the stock program, once only.
-data Options {
-  journal: cli.File,  // the folder that holds the journal
-  command: Action,
-}
-
-type Action =
-  // key a CSV file's orders, and any that are unfinished
-  | key(orders: cli.File, StockOptions)
-  | report(Reporting)    // list every order in the journal
-  | hand_over(id: Text)  // leave a pending order for a clerk
-  | retry(id: Text)      // have the next run key an order whose customer was unknown
-  | write_off(id: Text)  // close an order's clerk rows as shorted
-  // close an order's clerk rows by reading what was really sent
-  | settle(id: Text, StockOptions, Sources)
-  | reopen(id: Text)  // undo an order's settle or write-off
-
-data StockOptions {
-  run: cli.Setting,        // the stock program
-  operator: Text,          // the name to sign on with, which nobody else should use
-  timeout: Timeout = 30s,  // how long the stock program may take to answer
-  // the stock program's arguments. An id or a file that begins with a dash goes ahead of them
-  args: List<Text>,
-}
-
-data Sources {
-  from: Text?,  // the stock orders to read, as in 1001,1007, if not the order's own
-}
-
-data Reporting {
-  open: Bool,  // list only the orders that have unresolved units
-}
-
-type Timeout = Duration where it > 0s, "must be more than 0s"
-
-Options is cli.Cli { journal as "--journal FOLDER", command as "COMMAND" }
-
-StockOptions is cli.Cli {
-  run as "--run PROGRAM", operator as "--operator NAME", args as "ARGS AFTER -- "
-}
-
-Sources is cli.Cli { from as "--from NUMBERS" }
 
 data Refused { why: Text }
 
@@ -268,26 +225,6 @@ fn settle(folder: Path, id: Code, from: Numbers?, access: Access) -> Exit {
   print_order(entry)
 }
 
-fn read_numbers(text: Str) -> Numbers {
-  numbers = text.split(',').map(digits => {
-    if digits.to_u64() is some(wide) and Int.of(wide) is some(number) { return number }
-    fail Refused { why: "--from must be numbers with commas between them, as in 1001,1007" }
-  })
-
-  Numbers.of(numbers.sorted()) else fail Refused { why: "--from repeats a number: {text}" }
-}
-
-fn read_id(text: Str) -> Code { read_code(text, "an order's id") }
-
-fn StockOptions.read_operator(self) -> Code { read_code(@operator, "--operator") }
-
-fn Action.stock_args(self) -> [Text] {
-  match self {
-    :key(_, stock) | :settle(_, stock, _) => stock.args
-    :report(_) | :hand_over(_) | :retry(_) | :write_off(_) | :reopen(_) => []
-  }
-}
-
 // This comes once the rest has been read, so that any mistake there is reported first, and the lock
 // goes by the file that --run leads to as the run starts.
 fn access_to(stock: StockOptions, operator: Code) -> Access {
@@ -297,7 +234,7 @@ fn access_to(stock: StockOptions, operator: Code) -> Access {
 }
 
 fn run(options: Options) -> Exit {
-  words.check(Env.args().map(word => "{word}"), options.command.stock_args())
+  options.check_words()
   folder = options.journal.path()
   match options.command {
     :report(which) => {
@@ -314,7 +251,7 @@ fn run(options: Options) -> Exit {
     :reopen(id) => change_order(folder, read_id(id), :reopen)
     :settle(id, stock, sources) => {
       operator = stock.read_operator()
-      from = if sources.from is some(text) { read_numbers(text) } else { none }
+      from = sources.read_numbers()
       settle(folder, read_id(id), from, access_to(stock, operator))
     }
   }
