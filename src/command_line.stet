@@ -1,7 +1,8 @@
 // The command line, and every check on it. The comments on its types and fields are what --help
 // prints.
 import cli
-import ./orders { Code, read_code }
+import io
+import ./orders { Code, Order, read_code }
 import ./progress { Numbers }
 
 // Keys field orders into the stock program, once only.
@@ -72,6 +73,12 @@ BadNumbers is Shown {
   }
 }
 
+pub data BadFile { name: Text, problem: Text }
+
+BadFile is Shown {
+  fn text(self) -> Text { "{@name}: {@problem}" }
+}
+
 // The operands that came after the command's own.
 fn Action.stock_args(self) -> [Text] {
   match self {
@@ -102,6 +109,11 @@ pub fn Options.check_words(self) {
   if 0 < stock_args.size < after.size and not after[0].starts_with("-") {
     fail WordMistake.after_dashes(after[0])
   }
+}
+
+pub fn read_orders(file: cli.File) -> List<Order> {
+  text = io.read_text(file.path())
+  orders.parse(text) catch e { fail BadFile { name: file.text(), problem: "{e}" } }
 }
 
 pub fn read_id(text: Str) -> Code { read_code(text, "an order's id") }
