@@ -53,7 +53,7 @@ fn step_for(entry: Entry, request: Request) -> Step? {
     :retry => {
       if entry.was_closed { fail once_closed(entry) }
       if entry.stage is :waiting { return none }
-      if not entry.can_retry() { fail wrong_state(entry, "retried") }
+      if not entry.awaits_customer() { fail wrong_state(entry, "retried") }
       :retry
     }
     :write_off => {

@@ -55,9 +55,8 @@ fn find_or_enter(edit session: Session, edit journal: Journal, edit entry: Entry
       return none
     }
     :enter => {
-      was_begun = entry.stage is :begun
       journal.record(edit entry, :begin)
-      if was_begun { warn_of_reentry(entry.order) }
+      if entry.is_entered_again { warn_of_reentry(entry.order) }
       session.create(entry.order.customer, tag) else {
         journal.record(edit entry, :leave(:unknown_customer))
         return none

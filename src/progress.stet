@@ -30,15 +30,18 @@ pub type Sent = Int where it >= 0
 // items.
 pub type Closing = written_off | settled(numbers: Numbers, sent: List<Sent>)
 
+// One change to an order, as the journal has it.
 pub type Step =
+  // The order is about to be typed in. A second `begin` means that it's being entered again, since
+  // a search didn't find the first try. The journal has no other record of that.
   | begin
-  | open(number: Int)
-  | answer(Answer)
-  | finish
-  | leave(Reason)
-  | retry
-  | close(Closing)
-  | reopen
+  | open(number: Int)  // The order went in, and has this number.
+  | answer(Answer)     // This is what came of its next item.
+  | finish             // It has been released, or canceled.
+  | leave(Reason)      // All of it is left for a clerk.
+  | retry              // It starts again as a new order.
+  | close(Closing)     // A clerk has said what came of its clerk rows.
+  | reopen             // That closing is taken back.
 
 pub Step is Json
 
@@ -105,11 +108,10 @@ pub fn Entry.is_clerk_row(self, at: Size) -> Bool {
   @stage is :left(_) or (@stage is :finished and @answers[at] is :unknown_product)
 }
 
-fn Entry.awaits_customer(self) -> Bool {
+// Whether the order is left for nothing but its unknown customer, and was never seen to go in.
+pub fn Entry.awaits_customer(self) -> Bool {
   @stage is :left(:unknown_customer) and @number is none and @closing is none
 }
-
-pub fn Entry.can_retry(self) -> Bool { @awaits_customer() and not @was_closed }
 
 pub fn Entry.next_item(self) -> Item? { @order.items.get(@answers.size) }
 
@@ -122,6 +124,11 @@ pub fn Entry.lines(self) -> List<Line> {
 spec fn is_entered_again_after(entry: Entry, step: Step) -> Bool {
   step is not :leave(:unknown_customer)
     and (entry.is_entered_again or (step is :begin and entry.stage is :begun))
+}
+
+fn Entry.start_again(edit self) {
+  if not @awaits_customer() { fail OutOfTurn {} }
+  (@stage, @is_listed) = (:waiting, false)
 }
 
 // Fails, and changes nothing, if the step can't come next.
@@ -189,7 +196,7 @@ pub fn Entry.apply(edit self, step: Step) {
       @stage = :left(reason)
       if reason is :unknown_customer { @is_entered_again = false }
     }
-    :retry if @can_retry() => (@stage, @is_listed) = (:waiting, false)
+    :retry if not @was_closed => @start_again()
     :close(closing) if @needs_clerk() and closing.is_for(@order) =>
       (@closing, @was_closed, @is_listed) = (closing, true, false)
     :reopen if @closing is not none => (@closing, @is_listed) = (none, false)
@@ -197,8 +204,8 @@ pub fn Entry.apply(edit self, step: Step) {
   }
 }
 
-// Takes a step that's read back from the journal. An older build could retry an order that was
-// reopened, and such a retry stands.
+// Takes a step that's read back from the journal. It differs from `apply` in just one way: a retry
+// stands even if the order was once closed, since an older build allowed that.
 pub fn Entry.read_back(edit self, step: Step) {
   claim if old @was_closed { @was_closed }
   claim if succeeds { @is_entered_again == is_entered_again_after(old self, step) }
@@ -209,11 +216,7 @@ pub fn Entry.read_back(edit self, step: Step) {
       and (old self).closing is none
   }
 
-  if step is :retry and @was_closed and @awaits_customer() {
-    (@stage, @is_listed) = (:waiting, false)
-  } else {
-    @apply(step)
-  }
+  if step is :retry { @start_again() } else { @apply(step) }
 }
 
 pub fn Entry.mark_listed(edit self) {
