@@ -58,16 +58,21 @@ pub type Entry {
   pub readonly was_closed: Bool = false,  // It stays true once the order is reopened.
   pub readonly is_listed: Bool = false,   // A run has printed how the order ended.
 }
+  // The answers are for the order's own items, and its stage agrees with them and with its number.
   claim @answers.size <= @order.items.size
   claim every at in 0..@answers.size { @answers[at].is_for(@order.items[at]) }
   claim if @stage is :waiting | :begun { @number is none and @answers.is_empty() }
   claim if @stage is :opened | :finished or not @answers.is_empty() { @number is not none }
   claim if @stage is :finished { @answers.size == @order.items.size }
+
+  // An order that's new, or that may be retried as new, has no mark of a second entry.
+  claim if @stage is :waiting | :left(:unknown_customer) { not @is_entered_again }
+
+  // Only an order that has ended is listed or closed, and a closing is for its clerk rows.
   claim if @is_listed or @closing is not none { @stage is :finished | :left(_) }
+  claim if @closing is not none { @stage is :left(_) or @answers.has(:unknown_product) }
   claim if @closing is some(closing) { closing.is_for(@order) }
   claim if @closing is not none { @was_closed }
-  claim if @stage is :waiting | :left(:unknown_customer) { not @is_entered_again }
-  claim if @closing is not none { @stage is :left(_) or @answers.has(:unknown_product) }
 
 pub data Tally { supplied: Int = 0, shorted: Int = 0, unresolved: Int = 0 }
 
@@ -133,9 +138,12 @@ fn Entry.start_again(edit self) {
 
 // Fails, and changes nothing, if the step can't come next.
 pub fn Entry.apply(edit self, step: Step) {
+  // No step changes what was ordered, and each is news that no run has listed yet.
   claim @order == old @order
   claim if succeeds { not @is_listed }
   claim if fails { self == old self }
+
+  // Keying: an order only ends by being finished or left, and then takes only a clerk's steps.
   claim if (old self).has_ended() and step is not :retry | :close(_) | :reopen { fails }
   claim if succeeds and step is not :close(_) | :reopen {
     (@stage is :finished) == (step is :finish)
@@ -143,7 +151,18 @@ pub fn Entry.apply(edit self, step: Step) {
       and @closing is none
   }
 
-  // Only a clerk's rows can be closed. That changes nothing else, and lasts until they're reopened.
+  // Its answers are only ever added to, one at a time.
+  claim if succeeds and step is :answer(answer) {
+    @answers == old @answers + [answer]
+  } else {
+    @answers == old @answers
+  }
+
+  // A second `begin` marks it as entered again, and only an unknown customer clears the mark.
+  claim if succeeds { @is_entered_again == is_entered_again_after(old self, step) }
+
+  // Closing: only a clerk's rows can be closed. That changes nothing else, and lasts until they're
+  // reopened.
   claim if (old self).closing is not none and step is not :reopen { fails }
   claim if succeeds and step is :close(closing) {
     (old self).needs_clerk()
@@ -152,12 +171,7 @@ pub fn Entry.apply(edit self, step: Step) {
       and @number == old @number
   }
 
-  // Goods may have gone out by hand for an order that was ever closed, so that's never forgotten,
-  // and the order can't become pending again.
-  claim @was_closed == (old @was_closed or (succeeds and step is :close(_)))
-  claim if old @was_closed and (old self).has_ended() { @has_ended() }
-
-  // Any closed order can be reopened, which takes away its closing and nothing else.
+  // Reopening: any closed order can be reopened, which takes away its closing and nothing else.
   claim if step is :reopen { succeeds == ((old self).closing is not none) }
   claim if succeeds and step is :reopen {
     self == Entry { ..old self, closing: none, is_listed: false }
@@ -171,19 +185,18 @@ pub fn Entry.apply(edit self, step: Step) {
     }
   }
 
-  // Once an order has been seen to go in, it can't go back to a stage in which it may be entered.
-  // Nor can one that's left for a clerk, unless that was for its customer.
+  // Retrying: this is the only way back to a stage in which an order may be entered. It's for one
+  // that was left for its customer and never seen to go in, which is then just as a new one is.
   claim if (old self).stage is not :waiting | :begun and @stage is :waiting | :begun {
     step is :retry and (old self).stage is :left(:unknown_customer) and (old self).number is none
   }
 
-  claim if succeeds { @is_entered_again == is_entered_again_after(old self, step) }
   claim if succeeds and step is :retry { self == Entry(@order) }
-  claim if succeeds and step is :answer(answer) {
-    @answers == old @answers + [answer]
-  } else {
-    @answers == old @answers
-  }
+
+  // Goods may have gone out by hand for an order that was ever closed, so that's never forgotten,
+  // and not even a retry makes the order pending again.
+  claim @was_closed == (old @was_closed or (succeeds and step is :close(_)))
+  claim if old @was_closed and (old self).has_ended() { @has_ended() }
 
   match step {
     :begin if @stage is :waiting => @stage = :begun
@@ -207,8 +220,11 @@ pub fn Entry.apply(edit self, step: Step) {
 // Takes a step that's read back from the journal. It differs from `apply` in just one way: a retry
 // stands even if the order was once closed, since an older build allowed that.
 pub fn Entry.read_back(edit self, step: Step) {
+  // A restart forgets neither that an order was closed, nor that it was entered again.
   claim if old @was_closed { @was_closed }
   claim if succeeds { @is_entered_again == is_entered_again_after(old self, step) }
+
+  // Even an older build's retry is only for an order that was waiting for its customer.
   claim if (old self).has_ended() and not @has_ended() {
     step is :retry
       and (old self).stage is :left(:unknown_customer)
