@@ -5,27 +5,39 @@ import ./progress { Entry, Step }
 
 pub type Request = hand_over | retry | write_off | reopen
 
-pub data WrongState { id: Code, wanted: Text, state: Text }
+// `wanted` is what was asked for, as in "handed over".
+pub data Refusal { id: Code, wanted: Text, cause: Cause }
 
-WrongState is Shown {
-  fn text(self) -> Text { "order {@id} can't be {@wanted}, since it's {@state}" }
+pub type Cause = wrong_state(state: Text) | once_closed(Remedy)
+
+// How to send what's still owed of an order that can't be retried.
+pub table Remedy  | advice: Str {
+  key_by_hand     | "key it by hand and settle it"
+  reopen_first    | "reopen it, key it by hand and settle it"
+  hand_over_first | "hand it over, key it by hand and settle it"
 }
 
-// `first` is what has to be done before the order can be keyed by hand and settled, if anything.
-pub data OnceClosed { id: Code, first: Text }
-
-OnceClosed is Shown {
+Refusal is Shown {
   fn text(self) -> Text {
-    "order {@id} can't be retried, since it was once settled or written off. If goods are still owed, {@first}key it by hand and settle it"
+    reason = match @cause {
+      :wrong_state(state) => "it's {state}"
+      :once_closed(remedy) =>
+        "it was once settled or written off. If goods are still owed, {remedy.advice}"
+    }
+
+    "order {@id} can't be {@wanted}, since {reason}"
   }
 }
 
-fn once_closed(entry: Entry) -> OnceClosed {
-  id = entry.order.id
-  if entry.closing is not none { return OnceClosed { id, first: "reopen it, " } }
+fn remedy_for(entry: Entry) -> Remedy {
+  if entry.closing is not none { return :reopen_first }
 
   // It's only pending if an older build retried it, and the next `key` would then send it too.
-  OnceClosed { id, first: if entry.has_ended() { "" } else { "hand it over, " } }
+  if entry.has_ended() { :key_by_hand } else { :hand_over_first }
+}
+
+fn once_closed(entry: Entry) -> Refusal {
+  Refusal { id: entry.order.id, wanted: "retried", cause: :once_closed(remedy_for(entry)) }
 }
 
 fn state_of(entry: Entry) -> Text {
@@ -38,8 +50,8 @@ fn state_of(entry: Entry) -> Text {
   }
 }
 
-pub fn wrong_state(entry: Entry, wanted: Str) -> WrongState {
-  WrongState { id: entry.order.id, wanted, state: state_of(entry) }
+pub fn wrong_state(entry: Entry, wanted: Str) -> Refusal {
+  Refusal { id: entry.order.id, wanted, cause: :wrong_state(state_of(entry)) }
 }
 
 // Returns none if the order is already as the request would leave it.
@@ -72,7 +84,7 @@ fn step_for(entry: Entry, request: Request) -> Step? {
 pub fn carry_out(edit journal: Journal, edit entry: Entry, request: Request) {
   // A change is one record, so it can't be half made, and a refusal makes none.
   claim Journal.record.calls.size <= 1
-  claim if fails WrongState or fails OnceClosed { Journal.record never called }
+  claim if fails Refusal { Journal.record never called }
   claim before Journal.record(_, _, step) {
     if request is :reopen {
       step is :reopen
@@ -93,13 +105,14 @@ pub fn carry_out(edit journal: Journal, edit entry: Entry, request: Request) {
   }
 
   // An order that was ever closed is never retried.
-  claim (fails OnceClosed) == (request is :retry and (old entry).was_closed)
+  claim (fails Refusal { cause: :once_closed(_), .. })
+    == (request is :retry and (old entry).was_closed)
 
   // Reopening is refused just for an order that has no clerk rows, open or closed, and only
   // changes one that's closed.
   claim if request is :reopen {
     had_closing = (old entry).closing is not none
-    (fails WrongState) == not (had_closing or (old entry).needs_clerk())
+    (fails Refusal { cause: :wrong_state(_), .. }) == not (had_closing or (old entry).needs_clerk())
       and (had_closing or (entry == old entry and Journal.record never called))
   }
 
