@@ -40,13 +40,13 @@ fn once_closed(entry: Entry) -> Refusal {
   Refusal { id: entry.order.id, wanted: "retried", cause: :once_closed(remedy_for(entry)) }
 }
 
+// Says in a refusal what `report.explanation` says in a row's note.
 fn state_of(entry: Entry) -> Text {
   if entry.closing is some(closing) { return closing.description() }
   match entry.stage {
-    :waiting => "pending (not keyed yet)"
-    :begun | :opened => "pending (may be partly keyed)"
-    :finished => "finished"
-    :left(reason) => "left for a clerk ({reason.description})"
+    :waiting | :begun | :opened => "pending ({entry.stage.description()})"
+    :left(_) => "left for a clerk ({entry.stage.description()})"
+    :finished => entry.stage.description()
   }
 }
 

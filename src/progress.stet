@@ -84,6 +84,17 @@ fn Closing.is_for(self, order: Order) -> Bool {
   if self is :settled(_, sent) { sent.size == order.items.size } else { true }
 }
 
+// These words go both in a row's note, by `report.explanation`, and in a refusal, by
+// `clerk.state_of`. Each adds its own way of saying that the order is pending or left for a clerk.
+pub fn Stage.description(self) -> Str {
+  match self {
+    :waiting => "not keyed yet"
+    :begun | :opened => "may be partly keyed"
+    :finished => "finished"
+    :left(reason) => reason.description
+  }
+}
+
 pub fn Closing.description(self) -> Text {
   match self {
     :written_off => "written off"

@@ -146,7 +146,8 @@ fn totals_of(entries: [Entry]) -> List<Row> {
   totals.values().sorted_by(total => total.product[..])
 }
 
-// Says why the item at this position wasn't supplied in full.
+// Says why the item at this position wasn't supplied in full. A refusal says the like of a whole
+// order, by `clerk.state_of`.
 fn explanation(entry: Entry, at: Size) -> Text {
   if entry.closing is some(closing) and entry.is_clerk_row(at) {
     units = entry.order.items[at].units
@@ -158,9 +159,8 @@ fn explanation(entry: Entry, at: Size) -> Text {
   }
 
   match entry.stage {
-    :waiting => "pending: not keyed yet"
-    :begun | :opened => "pending: may be partly keyed"
-    :left(reason) => "clerk: {reason.description}"
+    :waiting | :begun | :opened => "pending: {entry.stage.description()}"
+    :left(_) => "clerk: {entry.stage.description()}"
     :finished => match entry.answers[at] {
       :unknown_product => "clerk: no such product"
       :under_one_pack => "less than a pack"

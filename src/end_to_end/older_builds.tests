@@ -184,8 +184,11 @@ test "orders that an older build closed are reopened, and closed again" {
 
 test "an older build's retry of a reopened order stands, but a new one is refused" {
   with_history(History { journal: retried_journal }, () => {
-    expect_no_change("retry F3 --journal j", once_closed("F3", ""))
-    expect_no_change("retry F6 --journal j", once_closed("F6", "hand it over, "))
+    expect_no_change("retry F3 --journal j", once_closed("F3"))
+    expect_no_change(
+      "retry F6 --journal j",
+      once_closed("F6", "hand it over, key it by hand and settle it"),
+    )
     expect_no_change(
       "reopen F6 --journal j",
       "order F6 can't be reopened, since it's pending (not keyed yet)",
@@ -205,7 +208,7 @@ test "an older build's retry of a reopened order stands, but a new one is refuse
     if has_customer { change_records((edit depot) => depot.customers.push("C999")) }
     result = run_command(key_command)
     expect result.exit_code == 1 and result.stderr == ""
-    expect_no_change("retry F6 --journal j", once_closed("F6", ""))
+    expect_no_change("retry F6 --journal j", once_closed("F6"))
     if has_customer {
       expect keyed() == ["C999 released RICE:2/2"]
       expect_no_change("reopen F6 --journal j", "order F6 can't be reopened, since it's finished")

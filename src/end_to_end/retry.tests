@@ -68,7 +68,7 @@ test "an order that went out by hand and was settled isn't sent again once it's 
       expect run_command(command).exit_code == 0
     }
 
-    expect_no_change("retry F3 --journal j", once_closed("F3", ""))
+    expect_no_change("retry F3 --journal j", once_closed("F3"))
     expect_listing(key_command, 1, demo_report)
     expect keyed() == demo_keyed + ["C999 released RICE:8/8"]
   })

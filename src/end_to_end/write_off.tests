@@ -16,7 +16,10 @@ test "once the clerk's rows are written off, nothing is open, or keyed again" {
       == CommandResult { exit_code: 0, stdout: report.text([]) }
     expect run_command("report --journal j").exit_code == 0
 
-    expect_no_change("retry F3 --journal j", once_closed("F3", "reopen it, "))
+    expect_no_change(
+      "retry F3 --journal j",
+      once_closed("F3", "reopen it, key it by hand and settle it"),
+    )
     change_records((edit depot) => depot.customers.push("C999"))
     expect run_command(key_command).exit_code == 0 and keyed() == demo_keyed
   })

@@ -17,8 +17,8 @@ pub fn reentry_warning(id: Str) -> Text {
   "keyonce: order {id} for C100 is being entered again, since an earlier run began it and its tag can't be found. Check that it isn't there under another reference.\n"
 }
 
-pub fn once_closed(id: Str, advice: Str) -> Text {
-  "order {id} can't be retried, since it was once settled or written off. If goods are still owed, {advice}key it by hand and settle it"
+pub fn once_closed(id: Str, advice: Str = "key it by hand and settle it") -> Text {
+  "order {id} can't be retried, since it was once settled or written off. If goods are still owed, {advice}"
 }
 
 pub fn expect_listing(command: Str, exit_code: Int, stdout: Str, stderr: Str = "") {
