@@ -42,7 +42,7 @@ fn Session.enter(edit self, answer: Str) -> Page {
 }
 
 // Types the answer, and expects this prompt next, with no refusal.
-fn Session.step(edit self, answer: Str, next_prompt: Str) -> Page {
+fn Session.enter_expecting(edit self, answer: Str, next_prompt: Str) -> Page {
   expect_prompt(@enter(answer), next_prompt)
 }
 
@@ -57,9 +57,9 @@ fn expect_prompt(take page: Page, prompt: Str) -> Page {
 // Types the last field of a change, and confirms it only if the program has read it all as it was
 // meant. A reference that lost a character could never be found again.
 fn Session.confirm(edit self, answer: Str, summary: Str, next_prompt: Str) -> Page {
-  page = @step(answer, "CONFIRM")
+  page = @enter_expecting(answer, "CONFIRM")
   if not page.lines.any(line => line == summary) { fail unexpected(page) }
-  @step("Y", next_prompt)
+  @enter_expecting("Y", next_prompt)
 }
 
 pub fn Session.sign_on(access: Access, turn: Turn) -> Session {
@@ -72,7 +72,7 @@ pub fn Session.sign_on(access: Access, turn: Turn) -> Session {
 
   var session = Session { screen: Screen.start(access.program, turn) }
   _ = expect_prompt(session.screen.first_page(), "OPERATOR")
-  _ = session.step(access.operator, "OPTION")
+  _ = session.enter_expecting(access.operator, "OPTION")
   session
 }
 
@@ -128,8 +128,8 @@ pub fn Session.search(edit self, tag: Str) -> List<Int> {
       and says_absent(page.lines, tag)
   }
 
-  _ = @step("2", "REFERENCE")
-  page = @step(tag, "OPTION")
+  _ = @enter_expecting("2", "REFERENCE")
+  page = @enter_expecting(tag, "OPTION")
   read_search(page.lines, tag) else fail unexpected(page)
 }
 
@@ -142,7 +142,7 @@ pub fn Session.create(edit self, customer: Code, tag: Str) -> Int? {
       or (has_just_shown("NEW ORDER FOR {customer} REFERENCE {tag}", "CONFIRM") and answer == "Y")
   }
 
-  _ = @step("1", "CUSTOMER")
+  _ = @enter_expecting("1", "CUSTOMER")
   asked = @enter(customer)
   if asked.prompt == "OPTION" and asked.lines.has("*** NO SUCH CUSTOMER") { return none }
   _ = expect_prompt(asked, "REFERENCE")
@@ -198,6 +198,17 @@ fn read_sheet(shown: [Text], number: Int) -> Sheet? {
   none
 }
 
+// Asks to amend the order, and returns whatever the program says to that.
+fn Session.ask_for_order(edit self, number: Int) -> Page {
+  _ = @enter_expecting("3", "ORDER")
+  @enter("{number}")
+}
+
+fn expect_sheet(take asked: Page, number: Int) -> Sheet {
+  page = expect_prompt(asked, "ACTION")
+  read_sheet(page.lines, number) else fail unexpected(page)
+}
+
 // Opens the order for amending. Nobody else can change it until `close`.
 pub fn Session.open(edit self, number: Int) -> Sheet {
   claim before Screen.enter(_, answer) {
@@ -208,14 +219,12 @@ pub fn Session.open(edit self, number: Int) -> Sheet {
     last Screen.enter returned page and read_sheet(page.lines, number) == result
   }
 
-  _ = @step("3", "ORDER")
-  page = @step("{number}", "ACTION")
-  read_sheet(page.lines, number) else fail unexpected(page)
+  expect_sheet(@ask_for_order(number), number)
 }
 
 // Begins a line, and returns the product's pack size, or none if there's no such product.
 fn Session.enter_product(edit self, product: Code) -> Units? {
-  _ = @step("A", "PRODUCT")
+  _ = @enter_expecting("A", "PRODUCT")
   asked = @enter(product)
   if asked.prompt == "ACTION" and asked.lines.has("*** NO SUCH PRODUCT {product}") { return none }
 
@@ -235,7 +244,7 @@ pub fn Session.pack_size(edit self, product: Code) -> Units? {
   }
 
   size = try @enter_product(product)
-  _ = @step("", "ACTION")
+  _ = @enter_expecting("", "ACTION")
   size
 }
 
@@ -294,10 +303,13 @@ pub fn Session.conclude(edit self, number: Int, status: Status) {
 pub fn Session.close(edit self) {
   claim before Screen.enter(_, answer) { is_first() and answer == "X" }
 
-  _ = @step("X", "OPTION")
+  _ = @enter_expecting("X", "OPTION")
 }
 
 // Reads the order and leaves it again. Returns none if there's no such order.
+//
+// It can't just call `open`, for which a missing order is trouble. That opens a number that the
+// program has just given, while this takes one from a clerk, who may have mistyped it.
 pub fn Session.look(edit self, number: Int) -> Sheet? {
   claim before Screen.enter(_, answer) {
     (is_first() and answer == "3")
@@ -311,12 +323,10 @@ pub fn Session.look(edit self, number: Int) -> Sheet? {
     }
   }
 
-  _ = @step("3", "ORDER")
-  asked = @enter("{number}")
+  asked = @ask_for_order(number)
   if asked.prompt == "OPTION" and asked.lines.has("*** NO SUCH ORDER") { return none }
 
-  page = expect_prompt(asked, "ACTION")
-  sheet = read_sheet(page.lines, number) else fail unexpected(page)
-  _ = @step("X", "OPTION")
+  sheet = expect_sheet(asked, number)
+  @close()
   sheet
 }
