@@ -1,23 +1,20 @@
 #!/bin/sh
 # A clerk's round on a real terminal, with a long journal and a stock order of many screens.
-set -eu
+. "$(dirname "$0")/helpers.sh"
 
 orders=${ORDERS:-20000}
 sources=${SOURCES:-50}
 lines=${LINES_EACH:-40}
 
-# The other scripts run beside this one, and runs of the same stock program would have to take turns.
-cp "$BIN/stockroom" stockroom
-
-# Runs the driver with these arguments, and checks its exit code and a piece of its listing.
-expect() {
+# expect_listing CODE TEXT COMMAND...
+# Expects the command to exit with this code, and its listing to have this text, but for padding.
+expect_listing() {
   expected=$1 text=$2
   shift 2
-  code=0
-  "$PROGRAM" --journal journal "$@" > out 2> err || code=$?
-  [ "$code" = "$expected" ] || { echo "$1: exit code $code, not $expected: $(cat err)"; exit 1; }
-  tr -s ' ' < out > rows
-  grep -qF -- "$text" rows || { echo "$1: expected '$text', but got: $(head rows)"; exit 1; }
+  drive "$1" --journal journal "$@"
+  expect_exit "$1" "$expected"
+  tr -s ' ' < "$1.out" > "$1.rows"
+  expect_text "$1.rows" "$text"
 }
 
 mkdir depot
@@ -38,25 +35,25 @@ echo order,customer,product,units > orders.csv
 seq -f 'F%.0f,C1,RICE,999999' "$orders" >> orders.csv
 
 # With no folder the stand-in ends at once, so the orders are only journaled.
-expect 3 'pending: not keyed yet' key orders.csv --operator robot --run ./stockroom
+expect_listing 3 'pending: not keyed yet' key orders.csv --operator robot --run ./stockroom
 
-expect 0 'clerk: handed over' hand-over F1
-expect 0 'clerk: handed over' hand-over F2
-expect 0 'RICE 999999 0 999999 0 written off' write-off F2
-expect 0 'pending: not keyed yet' retry F3
+expect_listing 0 'clerk: handed over' hand-over F1
+expect_listing 0 'clerk: handed over' hand-over F2
+expect_listing 0 'RICE 999999 0 999999 0 written off' write-off F2
+expect_listing 0 'pending: not keyed yet' retry F3
 
 from=$(seq -s , 1001 $((1000 + sources)))
 excess=$((sources * lines * 999999 * 999999 - 999999))
-expect 0 "$((1000 + sources)), $excess more than ordered" \
+expect_listing 0 "$((1000 + sources)), $excess more than ordered" \
   settle F1 --from "$from" --operator robot --run ./stockroom -- depot
 cmp depot/depot.json before.json
 
-expect 3 "RICE $((orders * 999999)) 999999 999999 $(((orders - 2) * 999999))" report
-expect 3 "RICE $(((orders - 2) * 999999)) 0 0 $(((orders - 2) * 999999))" report --open
+expect_listing 3 "RICE $((orders * 999999)) 999999 999999 $(((orders - 2) * 999999))" report
+expect_listing 3 "RICE $(((orders - 2) * 999999)) 0 0 $(((orders - 2) * 999999))" report --open
 
 # F1 gives up its stock orders, so that F2 can be settled from them.
-expect 0 'RICE 999999 0 0 999999 clerk: handed over' reopen F1
-expect 0 'RICE 999999 0 0 999999 clerk: handed over' reopen F2
-expect 0 "$((1000 + sources)), $excess more than ordered" \
+expect_listing 0 'RICE 999999 0 0 999999 clerk: handed over' reopen F1
+expect_listing 0 'RICE 999999 0 0 999999 clerk: handed over' reopen F2
+expect_listing 0 "$((1000 + sources)), $excess more than ordered" \
   settle F2 --from "$from" --operator robot --run ./stockroom -- depot
-expect 3 "RICE $((orders * 999999)) 999999 0 $(((orders - 1) * 999999))" report
+expect_listing 3 "RICE $((orders * 999999)) 999999 0 $(((orders - 1) * 999999))" report

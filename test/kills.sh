@@ -1,7 +1,7 @@
 #!/bin/sh
 # Keys a day's orders twice: once undisturbed, and once with the driver killed again and again. The
 # stock program's records and the report's units have to come out the same.
-set -eu
+. "$(dirname "$0")/helpers.sh"
 
 orders=${ORDERS:-40}
 products=${PRODUCTS:-60}
@@ -24,24 +24,21 @@ for folder in calm rough; do
   }' > "$folder/depot.json"
 done
 
-# Keys the orders in this folder, and kills the driver after this many seconds, unless that's 0.
-key() {
-  timeout --foreground --signal KILL "$2" "$PROGRAM" key orders.csv --journal "$1/journal" \
-    --operator robot --run "$BIN/stockroom" -- "$1" > "$1/report"
-}
+key="key orders.csv --operator robot --run ./stockroom"
 
-key calm 0
+drive calm $key --journal calm/journal -- calm
+expect_exit calm 0
 
 # Each run gets a little longer, so that a slow machine finishes too.
 kills=0
 while :; do
-  code=0
-  key rough "$((2 + kills + kills * kills / 20))e-3" 2> err || code=$?
-  if [ "$code" = 0 ]; then break; fi
+  kill_after=$((2 + kills + kills * kills / 20))e-3
+  drive rough $key --journal rough/journal -- rough
+  if exited rough 0; then break; fi
   # A kill can tear a record, and the run that drops it keys nothing.
-  if [ "$code" = 3 ] && grep -q "the journal's end is torn" err; then continue; fi
+  if exited rough 3 && grep -q "the journal's end is torn" rough.err; then continue; fi
   # `timeout` gives 124 in place of 137 if the driver exited just as its time ran out.
-  [ "$code" = 137 ] || [ "$code" = 124 ] || { echo "exit code $code after $kills kills: $(cat err)"; exit 1; }
+  exited rough 124 || expect_exit rough 137
   kills=$((kills + 1))
 done
 
@@ -53,5 +50,5 @@ cmp calm/depot.json rough/depot.json
 sed -n 's/.*"step":\["\(.*\)","begin"\]}$/\1/p' rough/journal/orders.journal | sort | uniq -d > again
 awk 'FILENAME == "again" { again[$1]; next }
   $1 in again { $0 = $0 (NF > 9 ? ", " : "  ") "entered again" }
-  { print }' again calm/report | diff - rough/report
+  { print }' again calm.out | diff - rough.out
 [ "$(grep -o '"reference"' rough/depot.json | wc -l)" -eq "$orders" ]
