@@ -19,8 +19,8 @@
 9. **Two runs never key into the same stock program at once.**
 10. **A clerk's command changes nothing in the stock program, and no order but its own.** Only
     `settle` starts the stock program.
-11. **An order that's handed over or closed is never keyed again.** One that was ever closed can't be
-    made pending again, even once it's reopened. A retry that an older build journaled stands.
+11. **An order that's handed over or closed is never keyed again.** One that was ever closed can't
+    be made pending again, even once it's reopened. A retry that an older build journaled stands.
 12. **Only an order's latest closing counts in a listing,** and none does while it's reopened.
 13. **No power cut hides that an order was entered again.**
 
@@ -40,8 +40,8 @@ These are the ones that neither SPEC.md nor README.md gives.
 - Ids, codes and the operator's name are put in capitals. Each is 1 to 20 letters, digits or
   `- _ . /`, and an order has 1 to 999,999 units of a product.
 - A file is refused whole if it has a bad row, or a known id whose order has changed. The message
-  gives the line on which the bad row begins. For a repeated product that's the first repeat, and
-  it gives the order and the product too.
+  gives the line on which the bad row begins. For a repeated product that's the first repeat, and it
+  gives the order and the product too.
 - The heading has to have every column, so an empty file is refused. The rules on line breaks and
   quoted cells cover the heading too. A file with just the heading has no orders.
 - A line break is LF or CR LF.
@@ -67,8 +67,8 @@ These are the ones that neither SPEC.md nor README.md gives.
 - The warning that an order is being entered again gives its id and customer, on standard error.
 
 ### Listing
-- All of an order's units are unresolved while it's pending, or left whole for a clerk, even if
-  some of its lines went in. So `report --open` lists pending orders too.
+- All of an order's units are unresolved while it's pending, or left whole for a clerk, even if some
+  of its lines went in. So `report --open` lists pending orders too.
 - Every order that `key` lists counts toward its exit code.
 - The next `key` lists a closed order once more, unless it has been reopened by then. Repeating the
   command that closed it doesn't get it listed again.
@@ -78,7 +78,7 @@ These are the ones that neither SPEC.md nor README.md gives.
 - `retry` succeeds, and changes nothing, for an order that's `pending: not keyed yet`, unless that
   was ever closed.
 - `reopen` succeeds, and changes nothing, for any order that has clerk rows, even if it was never
-  closed.
+  closed. It refuses any other that isn't closed.
 - `settle` without `--from` means the number in the NUMBER column, even for an order that's closed.
   So it's refused for one that was settled from other numbers.
 - `settle` refuses what it can from the journal before it starts the stock program. It then reads
@@ -93,17 +93,14 @@ These are the ones that neither SPEC.md nor README.md gives.
 - A run waits up to 5 s in all for others to let go of its journal and its stock program. It then
   stops, says which is in use, and has journaled and keyed nothing. `report` never waits.
 - A run holds both until its listing has been written, so a long one that waits in a pager keeps
-  other runs out. One that was killed or lost power keeps nobody out once its stock program has gone.
+  other runs out. One that was killed or lost power keeps nobody out once its stock program has
+  gone.
 
 ### A damaged journal
 - Every command warns of a torn or damaged end, on standard error, with its size and what to repeat.
   `report` leaves the file as it is, and may take a record that's being written at that instant for
-  a torn one. The others then cut the end off. A clerk's command does so even if it then refuses
-  the order, and no `key` holds back after that.
+  a torn one. The others then cut the end off. A clerk's command does so even if it then refuses the
+  order, and no `key` holds back after that.
 - Damage with a record after it stops the program. The journal can then be moved aside, and each
   unfinished file run again. The orders that already went in will be left for a clerk. The new
   journal doesn't know what was handed over or closed, so take those orders out of the files first.
-
-### Older builds
-- An order in the journal keeps its units, even if an older build added them up from several rows.
-- An order that an older build entered again is listed with that note too.
