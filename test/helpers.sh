@@ -3,8 +3,8 @@ set -eu
 
 top=$PWD
 
-# The scripts run side by side, and runs of the same stock program take turns. So each script has its
-# own copy of the stand-in.
+# The scripts run side by side, and runs of the same stock program take turns. So each script has
+# its own copy of the stand-in.
 cp "$BIN/stockroom" stockroom
 
 fail() { echo "$*"; exit 1; }
@@ -25,7 +25,9 @@ drive() {
 exited() { [ "$(cat "$1.code")" = "$2" ]; }
 
 # expect_exit NAME CODE
-expect_exit() { exited "$1" "$2" || fail "$1: exit code $(cat "$1.code"), not $2: $(cat "$1.err")"; }
+expect_exit() {
+  exited "$1" "$2" || fail "$1: exit code $(cat "$1.code"), not $2: $(cat "$1.err")"
+}
 
 # expect_text FILE TEXT
 expect_text() { grep -qF -- "$2" "$1" || fail "expected '$2' in $1, but got: $(head "$1")"; }
